@@ -31,6 +31,7 @@ pub fn Column.rain(edit self) -> List<Drop> {
     invariant every layer, cell in old @air {
       @air[layer] == if layer < from { cell } else { after_shower(cell, caught(drops, layer)) }
     }
+
     invariant @landed == old @landed + caught(drops, @air.size)
 
     if not @air[from].is_cloud() { continue }

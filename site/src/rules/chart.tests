@@ -1,0 +1,13 @@
+test "each mark is read into its place" {
+  sky = read_sky("4 ~ o\n. * 1\nH _ 2") else panic("the chart wasn't read")
+  expect sky.columns == [
+    Column { air: [:cloud(4), :dry], plot: :hay },
+    Column { air: [:damp, :cold(1)], plot: :sand },
+    Column { air: [:cold(0), :cloud(1)], plot: :garden(2) },
+  ]
+  expect sky.layers == 2 and sky.water == 7
+}
+
+test "a chart that's empty, ragged or has a strange mark is refused" {
+  expect read_sky(each("", "1 .\n_", "1\n_ _", "0\n_", "x\n_", ".\n4", ".\n~")) is none
+}
