@@ -12,6 +12,13 @@ pub data Drop { from: Size, to: Size }
 
 pub fn Column.water(self) -> Int { @air.sum(cell => cell.water()) + @landed }
 
+// How many more drops the plot needs.
+pub fn Column.thirst(self) -> Int {
+  if @plot is :garden(need) { max(need - @landed, 0) } else { 0 }
+}
+
+pub fn Column.has_wet_hay(self) -> Bool { @plot == :hay and @landed > 0 }
+
 // Every cloud lets one drop fall. Returns the drops in the order that they were settled.
 pub fn Column.rain(edit self) -> List<Drop> {
   claim @water() == old @water()

@@ -1,0 +1,44 @@
+// A game is a sky and a count of moves. This file says when it's won or lost.
+import ./column { Column, Drop }
+import ./sky { Move, Sky }
+
+pub type Outcome = playing | watered | hay_spoiled | out_of_rain
+
+pub type Game { pub readonly sky: Sky, pub readonly moves: Size = 0 }
+
+pub fn Game.new(take sky: Sky) -> Game { Game { sky } }
+
+// Returns each column's drops, or none if the game is over or has no such layer.
+pub fn Game.play(edit self, move: Move) -> List<List<Drop>>? {
+  claim (result is none) == (old @outcome() != :playing or move.layer >= old @sky.layers)
+  claim if result is none { identical(self, old self) } else { @moves == old @moves + 1 }
+  claim @sky.water == old @sky.water
+
+  if @outcome() != :playing or move.layer >= @sky.layers { return none }
+  @moves += 1
+  @sky.play(move)
+}
+
+// Wet hay loses the game, even in the shower that waters the last garden.
+pub fn Game.outcome(self) -> Outcome {
+  spec is_hay_dry = every column in @sky.columns {
+    if column.plot is :hay { column.landed == 0 }
+  }
+
+  spec are_gardens_watered = every column in @sky.columns {
+    if column.plot is :garden(need) { column.landed >= need }
+  }
+
+  spec has_clouds = any column in @sky.columns {
+    any cell in column.air { cell is :cloud(_) }
+  }
+
+  claim (result == :hay_spoiled) == not is_hay_dry
+  claim (result == :watered) == (is_hay_dry and are_gardens_watered)
+  claim (result == :playing) == (is_hay_dry and not are_gardens_watered and has_clouds)
+
+  if @sky.columns.any(column => column.has_wet_hay()) { return :hay_spoiled }
+  if @sky.columns.all(column => column.thirst() == 0) { return :watered }
+  has_rain = @sky.columns.any(column => column.air.any(cell => cell.is_cloud()))
+  if has_rain { :playing } else { :out_of_rain }
+}
