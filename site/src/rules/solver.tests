@@ -1,0 +1,59 @@
+import random
+import ./cell { Cell }
+import ./column { Column, Plot }
+import ./helpers { left, right, sky_of }
+
+test "it finds the one way to win in three" {
+  game = Game(sky_of(". . 4 . . / . ~ . . . / . . . . . / _ _ _ 1 _"))
+  expect shortest_route(game) == [right(1), right(0), right(2)]
+}
+
+test "a game that's won needs no moves, and one that's lost or hopeless has none" {
+  var won = Game(sky_of("2 . / _ 1")), lost = Game(sky_of("3 . / 1 H"))
+  _ = won.play(left(0))
+  _ = lost.play(left(0))
+  expect shortest_route(won) == some([])
+  expect shortest_route(lost) is none
+  expect shortest_route(Game(sky_of("1 . / . . / 1 _"))) is none
+}
+
+test "it counts on the drop that cold air already holds" {
+  route = shortest_route(Game(sky_of("1 . . / . * . / 1 _ 1"))) else panic("no route")
+  expect route.size == 3
+}
+
+// The slow model tries every sequence of moves, and skips nothing.
+fn fewest_moves(game: Game) -> Int? {
+  if game.outcome() == :watered { return 0 }
+  var counts = List<Int>()
+  for layer in 0..game.sky.layers {
+    for move in [left(layer), right(layer)] {
+      var next = copy game
+      if next.play(move) is not none and fewest_moves(next) is some(count) {
+        counts.push(count + 1)
+      }
+    }
+  }
+
+  counts.min()
+}
+
+const cells: List<Cell> = [:dry, :dry, :damp, :cold(0), :cold(1), :cloud(1), :cloud(3)]
+const plots: List<Plot> = [:sand, :hay, :garden(1), :garden(2)]
+
+test "its route wins, and is as short as the slow model's" {
+  var rng = random.new(each(0..150))
+  columns = List.filled_by(3, _ => Column {
+    air: List.filled_by(3, _ => cells[rng.below(cells.size)]),
+    plot: plots[rng.below(plots.size)],
+  })
+
+  var game = Game(Sky.of(columns) else panic("not a sky"))
+  route = shortest_route(game)
+  expect route.map(moves => Int(moves.size)) == fewest_moves(game)
+  if route is some(moves) {
+    for move in moves { expect game.play(move) is not none }
+
+    expect game.outcome() == :watered
+  }
+}
