@@ -1,0 +1,53 @@
+// The canvas, which lies behind the whole page and is painted afresh in every frame.
+import browser
+import page
+import ./paint/layout { Layout }
+import ./paint/picture { Scene, paint }
+import ./play
+
+pub view Scenery() {
+  <canvas id="scenery" aria-hidden="true" on.mount={await keep_painting(element)}></canvas>
+}
+
+fn keep_painting(canvas: HTMLCanvasElement) {
+  pen = canvas.get_context("2d") else return
+  loop {
+    milliseconds = await Window.next_frame()
+    layout = measure() else continue
+    sharpness = min(window.device_pixel_ratio, 2.0)
+    resize(canvas, layout.width * sharpness, layout.height * sharpness)
+    pen.set_transform(sharpness, 0, 0, sharpness, 0, 0)
+    paint(pen, layout, current_scene(milliseconds))
+  }
+}
+
+fn current_scene(milliseconds: F64) -> Scene {
+  is_still = Window.matches_media("(prefers-reduced-motion: reduce)")
+  seconds = if is_still { 0.0 } else { milliseconds / 1000.0 }
+  Scene { hour: play.level.hour, sky: play.game.sky, seconds }
+}
+
+// Returns none if the board has no room to be drawn in.
+fn measure() -> Layout? {
+  whole = try page.rect("#scenery")
+  air = try page.rect("#air")
+  if air.width < 1.0 or air.height < 1.0 { return none }
+  (columns, layers) = (play.game.sky.columns.size, play.game.sky.layers)
+  Layout {
+    width: whole.width,
+    height: whole.height,
+    left: air.x - whole.x,
+    top: air.y - whole.y,
+    cell_width: air.width / F64(columns),
+    cell_height: air.height / F64(layers),
+    columns,
+    layers,
+  }
+}
+
+// Setting a canvas's size is slow even if it's the same, so this does it only for a change.
+fn resize(canvas: HTMLCanvasElement, width: F64, height: F64) {
+  (across, down) = (width.ceil().to_int_clamped(1, 16384), height.ceil().to_int_clamped(1, 16384))
+  if canvas.width != across { canvas.width = across }
+  if canvas.height != down { canvas.height = down }
+}
