@@ -43,4 +43,39 @@
   margin-bottom: calc(var(--cell-height) * 1.3);
 }
 
+.layer { position: relative; height: var(--cell-height); }
+
+/* The whole end of a layer takes the click, though only the disc in it shows. */
+.arrow {
+  position: absolute;
+  top: 0;
+  display: grid;
+  place-items: center;
+  width: var(--arrow);
+  height: 100%;
+  padding: 0;
+  outline: none;
+  background: none;
+  color: var(--cream);
+  cursor: pointer;
+}
+.arrow.left { right: 100%; }
+.arrow.right { left: 100%; }
+.arrow:disabled { opacity: 0.25; cursor: default; }
+
+.arrow svg {
+  box-sizing: border-box;
+  width: min(var(--arrow) * 0.76, var(--cell-height) * 0.9);
+  height: auto;
+  padding: calc(var(--arrow) * 0.12);
+  border-radius: 50%;
+  background: rgb(46 24 48 / 0.45);
+  transition: background 0.15s, color 0.15s;
+}
+.arrow:focus-visible svg { outline: 3px solid var(--cream); outline-offset: 2px; }
+
+@media (hover: hover) {
+  .arrow:enabled:hover svg { background: var(--cream); color: var(--soil); }
+}
+
 .game > footer { min-height: 5rem; background: var(--soil); }

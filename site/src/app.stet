@@ -1,3 +1,4 @@
+import ./board { Board }
 import ./play
 import ./scenery { Scenery }
 
@@ -9,13 +10,7 @@ view Page() {
       <h2>{play.level.title}</h2>
       <p>{play.level.note}</p>
     </hgroup>
-    <div class="stage">
-      <div
-        id="air"
-        style.--columns={play.game.sky.columns.size}
-        style.--layers={play.game.sky.layers}
-      ></div>
-    </div>
+    <Board/>
     <footer></footer>
   </main>
 }

@@ -1,9 +1,26 @@
-import test_tabs { css, open_tab, wait }
+import test_tabs { css }
+import ./helpers { ground, layer, open_game, slide }
 
 with test_tabs
 
 test "the page opens on the first level" {
-  tab = open_tab("/")
-  wait(100ms)
+  tab = open_game()
   expect tab.texts(css("h2")) == ["First Drop"]
+  expect layer(tab, 1) == "dry, dry, cloud of 3, dry, dry"
+  expect layer(tab, 3) == "dry, damp, dry, dry, dry"
+  expect ground(tab) == "Ground: sand, sand, garden that needs 1, sand, sand"
+}
+
+test "an arrow slides its own layer its own way, and then the rain falls" {
+  tab = open_game()
+  slide(tab, "3L")
+  expect layer(tab, 1) == "dry, dry, cloud of 2, dry, dry"
+  expect layer(tab, 3) == "damp, dry, damp, dry, dry"
+}
+
+test "doing what the first level says waters its garden, and ends the game" {
+  tab = open_game()
+  slide(tab, "3R")
+  expect ground(tab) == "Ground: sand, sand, watered garden, sand, sand"
+  expect tab.is_disabled("Slide layer 1 left")
 }

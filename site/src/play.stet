@@ -1,5 +1,37 @@
-// The game that's being played.
+// The game that's being played, and the move that's playing out on the screen.
 import ./levels/campaign
+import ./rules/game { Outcome }
+import ./rules/sky { Move }
+import ./turn { Turn }
+
+// A layer that's easing into its place, from a number of cells to the right of it.
+pub data Glide { layer: Size, from: F64 }
 
 pub var level = campaign.levels[0]
 pub var game = campaign.levels[0].start()
+
+// The game changes at once, and the picture catches up. So a quick player never has to wait.
+pub var turn: Turn? = none
+pub var glide: Glide? = none
+pub var changed_at = Clock.monotonic()
+
+pub live is_over = @game.outcome() != :playing
+
+// The page keeps quiet about the end until the last drop has fallen.
+pub live shown_outcome: Outcome = if @turn is none { @game.outcome() } else { :playing }
+
+pub fn slide(move: Move) {
+  before = @game.sky
+  showers = @game.play(move) else return
+  @glide = Glide { layer: move.layer, from: F64(-move.direction.step) }
+  @changed_at = Clock.monotonic()
+  play_out(Turn { slid: before.slid(move), showers })
+}
+
+action play_out(next: Turn) {
+  restart if running
+
+  @turn = next
+  await sleep(Duration.from_ms((next.length() * 1000.0).to_int_clamped(0, 10_000)))
+  @turn = none
+}

@@ -3,7 +3,9 @@ import browser
 import page
 import ./paint/layout { Layout }
 import ./paint/picture { Scene, paint }
+import ./paint/pen { ease_out }
 import ./play
+import ./turn { slide_time }
 
 pub view Scenery() {
   <canvas id="scenery" aria-hidden="true" on.mount={await keep_painting(element)}></canvas>
@@ -24,7 +26,14 @@ fn keep_painting(canvas: HTMLCanvasElement) {
 fn current_scene(milliseconds: F64) -> Scene {
   is_still = Window.matches_media("(prefers-reduced-motion: reduce)")
   seconds = if is_still { 0.0 } else { milliseconds / 1000.0 }
-  Scene { hour: play.level.hour, sky: play.game.sky, seconds }
+  turn_time = F64((Clock.monotonic() - play.changed_at).ms()) / 1000.0
+  shifts = List.filled_by(play.game.sky.layers, layer => shift_of(layer, turn_time))
+  Scene { hour: play.level.hour, sky: play.game.sky, turn: play.turn, turn_time, shifts, seconds }
+}
+
+fn shift_of(layer: Size, time: F64) -> F64 {
+  glide = play.glide else return 0.0
+  if glide.layer == layer { glide.from * (1.0 - ease_out(time / slide_time)) } else { 0.0 }
 }
 
 // Returns none if the board has no room to be drawn in.

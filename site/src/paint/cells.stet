@@ -2,15 +2,27 @@
 import browser
 import math { pi }
 import ../rules/cell { Cell, drops_to_condense }
+import ../turn { Change }
 import ./layout { Layout }
-import ./pen { Pen, fill_downward, fill_oval, stroke_path, trace_drop, water_color }
+import ./pen {
+  Pen, ease_out, faded, fill_downward, fill_oval, placed, stroke_path, trace_drop, water_color,
+}
 
 // The middle of each band of mist, and half its width.
 const mist_bands: List<(F64, F64)> = [
   (5.0, 38.0), (-6.0, 48.0), (7.0, 48.0), (-7.0, 47.0), (4.0, 40.0),
 ]
 
-pub fn paint_cell(pen: Pen, layout: Layout, cell: Cell, seconds: F64) {
+// What a cell was fades away while what it has become swells into its place.
+pub fn paint_change(pen: Pen, layout: Layout, change: Change, seconds: F64) {
+  blend = if change.was.is_cloud() and change.now.is_cloud() { 1.0 } else { ease_out(change.blend) }
+  faded(pen, 1.0 - blend, () => paint_cell(pen, layout, change.was, seconds))
+  placed(pen, 0.0, 0.0, 0.6 + 0.4 * blend, () => {
+    faded(pen, blend, () => paint_cell(pen, layout, change.now, seconds))
+  })
+}
+
+fn paint_cell(pen: Pen, layout: Layout, cell: Cell, seconds: F64) {
   match cell {
     :dry => fill_oval(pen, "rgb(255 246 230 / 0.6)", 0.0, 0.0, 2.8, 2.8)
     :damp => paint_damp(pen, layout, seconds)

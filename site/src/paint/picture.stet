@@ -2,14 +2,39 @@
 import browser
 import ../rules/level { Hour }
 import ../rules/sky { Sky }
+import ../turn { Change, Turn }
 import ./backdrop { paint_land, paint_sky }
-import ./cells { paint_cell }
+import ./cells { paint_change }
 import ./layout { Layout }
 import ./pen { Pen, placed, stroke_path }
 import ./plots { paint_plot }
+import ./rain { paint_rain }
 
-// `seconds` only drives the idle motion, such as the bobbing of clouds.
-pub data Scene { hour: Hour, sky: Sky, seconds: F64 }
+pub data Scene {
+  hour: Hour,
+  sky: Sky,
+  // The move that's playing out, if any, and how many seconds it has run for.
+  turn: Turn?,
+  turn_time: F64,
+  // How far each layer is drawn to the right of its place, in cells.
+  shifts: List<F64>,
+  // This drives the idle motion, such as the bobbing of clouds.
+  seconds: F64,
+}
+
+fn Scene.cell(self, column: Size, layer: Size) -> Change {
+  if @turn is some(turn) { return turn.cell_at(column, layer, @turn_time) }
+  cell = @sky.columns[column].air[layer]
+  Change { was: cell, now: cell }
+}
+
+fn Scene.landed(self, column: Size) -> F64 {
+  if @turn is some(turn) {
+    turn.landed_at(column, @turn_time)
+  } else {
+    F64(@sky.columns[column].landed)
+  }
+}
 
 pub fn paint(pen: Pen, layout: Layout, scene: Scene) {
   paint_sky(pen, layout, scene.hour, scene.seconds)
@@ -18,27 +43,41 @@ pub fn paint(pen: Pen, layout: Layout, scene: Scene) {
 
   for x, column in scene.sky.columns {
     placed(pen, layout.x(F64(x)), layout.ground(), layout.scale(), () => {
-      paint_plot(pen, column.plot, F64(column.landed), scene.seconds + F64(x))
+      paint_plot(pen, column.plot, scene.landed(x), scene.seconds + F64(x))
     })
   }
+
+  if scene.turn is some(turn) { paint_rain(pen, layout, turn, scene.turn_time) }
 }
 
 fn paint_layer(pen: Pen, layout: Layout, scene: Scene, layer: Size) {
-  top = layout.y(F64(layer) - 0.5)
+  pen.save()
+  trace_layer(pen, layout, layer)
+  pen.fill_style = "rgb(84 36 72 / 0.11)"
+  pen.fill()
+  stroke_path(pen, "rgb(255 240 220 / 0.26)", 1.0)
+  pen.clip()
+
+  // The sky wraps round, so a layer that's on the move shows a part of each end at the other.
+  for place in -1..=layout.columns {
+    change = scene.cell(place.floor_mod(layout.columns), layer)
+    x = layout.x(F64(place) + scene.shifts[layer])
+    placed(pen, x, layout.y(F64(layer)), layout.scale(), () => {
+      paint_change(pen, layout, change, scene.seconds + F64(layer) * 2.0)
+    })
+  }
+
+  pen.restore()
+}
+
+fn trace_layer(pen: Pen, layout: Layout, layer: Size) {
+  top = layout.y(F64(layer) - 0.5) + 2.0
   pen.begin_path()
   pen.round_rect(
     layout.left,
-    top + 2.0,
+    top,
     layout.board_width(),
     layout.cell_height - 4.0,
     20.0 * layout.scale(),
   )
-  pen.fill_style = "rgb(84 36 72 / 0.11)"
-  pen.fill()
-  stroke_path(pen, "rgb(255 240 220 / 0.26)", 1.0)
-  for x, column in scene.sky.columns {
-    placed(pen, layout.x(F64(x)), layout.y(F64(layer)), layout.scale(), () => {
-      paint_cell(pen, layout, column.air[layer], scene.seconds + F64(layer) * 2.0)
-    })
-  }
 }

@@ -1,7 +1,12 @@
 // The whole sky and the plain beneath it, and what one move does to them.
 import ./column { Column, Drop, after_shower, caught, is_shower }
 
-pub type Direction = left | right
+// `step` is how far a layer goes, in columns.
+pub table Direction | step: Int {
+  left              | -1
+  right             | 1
+}
+
 pub data Move { layer: Size, direction: Direction }
 
 // No other file can change these fields, and every function here has to keep the claims.

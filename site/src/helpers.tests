@@ -1,0 +1,27 @@
+// Steps that the page tests share.
+import test_tabs { BrowserTab, css, open_blank_tab, wait }
+
+// Few frames make a wait quick.
+pub fn open_game() -> BrowserTab {
+  tab = open_blank_tab()
+  tab.set_frame_rate(5)
+  tab.visit("/")
+  tab
+}
+
+// Clicks the arrows for moves such as "3R 1L", and waits for the last one's rain to fall.
+pub fn slide(tab: BrowserTab, moves: Str) {
+  for move in moves.words() {
+    tab.click("Slide layer {Char(move[0])} {if move[1] == 'L' { "left" } else { "right" }}")
+  }
+
+  wait(1600ms)
+}
+
+// What the page tells a screen reader is in a layer.
+pub fn layer(tab: BrowserTab, number: Int) -> Text {
+  label = tab.name_of(css(".layer:nth-child({number})"))
+  label.strip_prefix("Layer {number}: ") else panic("the layer has the wrong number")
+}
+
+pub fn ground(tab: BrowserTab) -> Text { tab.texts(css("#ground")).join("") }

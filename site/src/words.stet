@@ -1,0 +1,33 @@
+// Puts the sky into words.
+import ./rules/cell { Cell }
+import ./rules/column { Column }
+import ./rules/sky { Sky }
+
+// People count the layers from 1, at the top.
+pub fn describe_layer(sky: Sky, layer: Size) -> Text {
+  cells = sky.columns.map(column => describe_cell(column.air[layer]))
+  "Layer {layer + 1}: {cells.join(", ")}"
+}
+
+pub fn describe_ground(sky: Sky) -> Text {
+  "Ground: {sky.columns.map(column => describe_plot(column)).join(", ")}"
+}
+
+fn describe_cell(cell: Cell) -> Text {
+  match cell {
+    :dry => "dry"
+    :damp => "damp"
+    :cold(0) => "cold"
+    :cold(gathered) => "cold with {gathered.with_noun("drop", "drops")}"
+    :cloud(drops) => "cloud of {drops}"
+  }
+}
+
+fn describe_plot(column: Column) -> Text {
+  match column.plot {
+    :sand => if column.landed > 0 { "puddle" } else { "sand" }
+    :hay => if column.landed > 0 { "wet hay" } else { "hay" }
+    :garden(_) if column.thirst() > 0 => "garden that needs {column.thirst()}"
+    :garden(_) => "watered garden"
+  }
+}
