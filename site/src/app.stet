@@ -1,9 +1,10 @@
 import ./board { Board }
+import ./dashboard { Dashboard }
 import ./play
 import ./scenery { Scenery }
 
 view Page() {
-  <main class="game">
+  <main class="game dark">
     <Scenery/>
     <header><h1>"Rain That Never Lands"</h1></header>
     <hgroup class="intro">
@@ -11,6 +12,6 @@ view Page() {
       <p>{play.level.note}</p>
     </hgroup>
     <Board/>
-    <footer></footer>
+    <Dashboard/>
   </main>
 }

@@ -1,6 +1,7 @@
 // The game that's being played, and the move that's playing out on the screen.
+import extra/undo
 import ./levels/campaign
-import ./rules/game { Outcome }
+import ./rules/game { Game, Outcome }
 import ./rules/sky { Move }
 import ./turn { Turn }
 
@@ -9,6 +10,7 @@ pub data Glide { layer: Size, from: F64 }
 
 pub var level = campaign.levels[0]
 pub var game = campaign.levels[0].start()
+var history = undo.History<Game>.new()
 
 // The game changes at once, and the picture catches up. So a quick player never has to wait.
 pub var turn: Turn? = none
@@ -21,11 +23,32 @@ pub live is_over = @game.outcome() != :playing
 pub live shown_outcome: Outcome = if @turn is none { @game.outcome() } else { :playing }
 
 pub fn slide(move: Move) {
-  before = @game.sky
+  before = @game
   showers = @game.play(move) else return
+  @history.record(before)
   @glide = Glide { layer: move.layer, from: F64(-move.direction.step) }
   @changed_at = Clock.monotonic()
-  play_out(Turn { slid: before.slid(move), showers })
+  play_out(Turn { slid: before.sky.slid(move), showers })
+}
+
+pub fn take_back() {
+  move = @game.moves.last() else return
+  @history.undo(edit @game)
+  cut_short()
+  @glide = Glide { layer: move.layer, from: F64(move.direction.step) }
+}
+
+pub fn start_over() {
+  @game = @level.start()
+  @history.clear()
+  cut_short()
+}
+
+fn cut_short() {
+  play_out.stop()
+  @turn = none
+  @glide = none
+  @changed_at = Clock.monotonic()
 }
 
 action play_out(next: Turn) {

@@ -1,21 +1,21 @@
-// A game is a sky and a count of moves. This file says when it's won or lost.
+// A game is a sky and the moves that led to it. This file says when it's won or lost.
 import ./column { Column, Drop }
 import ./sky { Move, Sky }
 
 pub type Outcome = playing | watered | hay_spoiled | out_of_rain
 
-pub type Game { pub readonly sky: Sky, pub readonly moves: Size = 0 }
+pub type Game { pub readonly sky: Sky, pub readonly moves: List<Move> = [] }
 
 pub fn Game.new(take sky: Sky) -> Game { Game { sky } }
 
 // Returns each column's drops, or none if the game is over or has no such layer.
 pub fn Game.play(edit self, move: Move) -> List<List<Drop>>? {
   claim (result is none) == (old @outcome() != :playing or move.layer >= old @sky.layers)
-  claim if result is none { identical(self, old self) } else { @moves == old @moves + 1 }
+  claim if result is none { identical(self, old self) } else { @moves == old @moves + [move] }
   claim @sky.water == old @sky.water
 
   if @outcome() != :playing or move.layer >= @sky.layers { return none }
-  @moves += 1
+  @moves.push(move)
   @sky.play(move)
 }
 

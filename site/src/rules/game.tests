@@ -32,6 +32,6 @@ test "a cloud that forms from the last drop keeps the game going" {
 }
 
 test "a move after the end, or of a layer that isn't there, isn't counted" {
-  expect after("3 . / _ 1", [left(0), left(0)]).moves == 1
-  expect after("3 . / _ 1", [left(1)]).moves == 0
+  expect after("3 . / _ 1", [left(0), left(0)]).moves == [left(0)]
+  expect after("3 . / _ 1", [left(1)]).moves.is_empty()
 }

@@ -2,25 +2,22 @@
 import ./game { Game }
 import ./sky { Direction, Move, Sky }
 
-// A game that the search has reached, and the moves that led to it.
-data Trail { game: Game, route: List<Move> }
-
-// Returns none if the game can't be won from here. The search is breadth first, and it ends because
-// every move dampens or lands a drop for good, or brings one lower.
+// Returns none if the game can't be won from here. The search is breadth first. It ends because
+// every move brings some water lower, and nothing ever lifts any.
 pub fn shortest_route(start: Game) -> List<Move>? {
   if start.outcome() == :watered { return [] }
 
   moves = all_moves(start.sky)
-  var seen = Set<Text>(), queue = Deque<Trail>()
-  queue.push_back(Trail { game: start, route: [] })
-  while queue.pop_front() is some(trail) {
+  var seen = Set<Text>(), queue = Deque<Game>()
+  queue.push_back(start)
+  while queue.pop_front() is some(reached) {
     for move in moves {
-      var game = copy trail.game
+      var game = copy reached
       if game.play(move) is none { break }
       match game.outcome() {
-        :watered => return trail.route + [move]
+        :watered => return game.moves[start.moves.size..]
         :playing if has_enough_water(game.sky) and seen.add(fingerprint(game.sky)) => {
-          queue.push_back(Trail { game, route: trail.route + [move] })
+          queue.push_back(game)
         }
         else => continue
       }

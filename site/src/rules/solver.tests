@@ -57,3 +57,9 @@ test "its route wins, and is as short as the slow model's" {
     expect game.outcome() == :watered
   }
 }
+
+test "the route leaves out the moves that have been made" {
+  var game = Game(sky_of(". . 4 . . / . ~ . . . / . . . . . / _ _ _ 1 _"))
+  _ = game.play(right(1))
+  expect shortest_route(game) == [right(0), right(2)]
+}

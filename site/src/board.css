@@ -1,0 +1,48 @@
+.stage { container-type: size; display: grid; place-items: end center; }
+
+/* A cell is as large as the stage allows, leaving room for the arrows and the ground. */
+#air {
+  --arrow: clamp(2.1rem, 7cqw, 3.75rem);
+  --tallest: calc(100cqh / (var(--layers) + 1.3));
+  --cell-width: min((100cqw - 2 * var(--arrow)) / var(--columns), var(--tallest) * 1.3, 11rem);
+  --cell-height: min(var(--tallest), var(--cell-width) * 1.35, 9rem);
+  position: relative;
+  width: calc(var(--cell-width) * var(--columns));
+  height: calc(var(--cell-height) * var(--layers));
+  margin-bottom: calc(var(--cell-height) * 1.3);
+}
+
+.layer { position: relative; height: var(--cell-height); }
+
+/* The whole end of a layer takes the click, though only the disc in it shows. */
+.arrow {
+  position: absolute;
+  top: 0;
+  display: grid;
+  place-items: center;
+  width: var(--arrow);
+  height: 100%;
+  padding: 0;
+  outline: none;
+  background: none;
+  color: var(--cream);
+  cursor: pointer;
+}
+.arrow.left { right: 100%; }
+.arrow.right { left: 100%; }
+.arrow:disabled { opacity: 0.25; cursor: default; }
+
+.arrow svg {
+  box-sizing: border-box;
+  width: min(var(--arrow) * 0.76, var(--cell-height) * 0.9);
+  height: auto;
+  padding: calc(var(--arrow) * 0.12);
+  border-radius: 50%;
+  background: rgb(46 24 48 / 0.45);
+  transition: background 0.15s, color 0.15s;
+}
+.arrow:focus-visible svg { outline: 3px solid var(--cream); outline-offset: 2px; }
+
+@media (hover: hover) {
+  .arrow:enabled:hover svg { background: var(--cream); color: var(--soil); }
+}

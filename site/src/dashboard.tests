@@ -1,0 +1,51 @@
+import test_tabs { BrowserTab, css, wait }
+import ./helpers { ground, layer, open_game, slide }
+
+with test_tabs
+
+fn figures(tab: BrowserTab) -> List<Text> { tab.texts(css("#moves, #par, #water")) }
+
+test "the figures follow the water from the cloud to the air and the ground" {
+  tab = open_game()
+  expect figures(tab) == ["0", "1", "3 in clouds + 2 in the air + 0 landed = 5"]
+  slide(tab, "3L")
+  expect figures(tab) == ["1", "1", "2 in clouds + 3 in the air + 0 landed = 5"]
+  slide(tab, "3L 3L")
+  expect figures(tab) == ["3", "1", "0 in clouds + 5 in the air + 0 landed = 5"]
+  tab.click("Restart")
+  slide(tab, "3R")
+  expect figures(tab) == ["1", "1", "2 in clouds + 2 in the air + 1 landed = 5"]
+  expect [".beads span", ".beads .in-air", ".beads .on-ground"].map(beads => tab.count(css(beads)))
+    == [5, 2, 1]
+}
+
+test "Undo takes back one move at a time, rain and all" {
+  tab = open_game()
+  expect tab.is_disabled("Undo") and tab.is_disabled("Restart")
+  slide(tab, "3L 1R")
+  tab.click("Undo")
+  expect layer(tab, 1) == "dry, dry, cloud of 2, dry, dry"
+  expect layer(tab, 2) == "dry, dry, damp, dry, dry"
+  tab.click("Undo")
+  expect layer(tab, 3) == "dry, damp, dry, dry, dry"
+  expect figures(tab)[0] == "0" and tab.is_disabled("Undo")
+}
+
+test "Undo while the winning drop is still falling leaves the game open" {
+  tab = open_game()
+  tab.click("Slide layer 3 right")
+  wait(400ms)
+  tab.click("Undo")
+  wait(2s)
+  expect ground(tab) == "Ground: sand, sand, garden that needs 1, sand, sand"
+  expect tab.is_enabled("Slide layer 1 left")
+}
+
+test "Undo doesn't reach back past a restart" {
+  tab = open_game()
+  slide(tab, "3L 1R")
+  tab.click("Restart")
+  slide(tab, "2L")
+  tab.click("Undo")
+  expect layer(tab, 1) == "dry, dry, cloud of 3, dry, dry" and tab.is_disabled("Undo")
+}
