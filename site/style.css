@@ -25,6 +25,8 @@
 .game > header { display: flex; align-items: center; gap: 0.25rem; padding: 0.6rem 1.25rem 0; }
 .game h1 { margin-inline-end: auto; font-size: 1.2rem; font-style: italic; font-weight: 500; }
 
-.intro { padding: 0 1rem 0.75rem; text-align: center; }
+.intro { position: relative; min-height: 5.25rem; padding: 0 1rem 0.75rem; }
+.intro hgroup { text-align: center; }
+.intro.covered hgroup { opacity: 0; }
 .intro h2 { font-size: clamp(1.5rem, 4.6vmin, 2.4rem); font-family: var(--font-heading); font-weight: 600; }
-.intro p { max-width: 52rem; margin: 0.2rem auto 0; color: inherit; font-size: 1.05rem; text-wrap: balance; }
+.intro hgroup p { max-width: 52rem; margin: 0.2rem auto 0; color: inherit; font-size: 1.05rem; text-wrap: balance; }

@@ -1,5 +1,6 @@
 import ./board { Board }
 import ./dashboard { Dashboard }
+import ./ending { Ending }
 import ./play
 import ./scenery { Scenery }
 
@@ -7,10 +8,13 @@ view Page() {
   <main class="game dark">
     <Scenery/>
     <header><h1>"Rain That Never Lands"</h1></header>
-    <hgroup class="intro">
-      <h2>{play.level.title}</h2>
-      <p>{play.level.note}</p>
-    </hgroup>
+    <div class="intro" class.covered={play.shown_outcome != :playing}>
+      <hgroup>
+        <h2>{play.level.title}</h2>
+        <p>{play.level.note}</p>
+      </hgroup>
+      <Ending/>
+    </div>
     <Board/>
     <Dashboard/>
   </main>

@@ -5,7 +5,7 @@
   --arrow: clamp(2.1rem, 7cqw, 3.75rem);
   --tallest: calc(100cqh / (var(--layers) + 1.3));
   --cell-width: min((100cqw - 2 * var(--arrow)) / var(--columns), var(--tallest) * 1.3, 11rem);
-  --cell-height: min(var(--tallest), var(--cell-width) * 1.35, 9rem);
+  --cell-height: min(var(--tallest), var(--cell-width) * 1.25, 9rem);
   position: relative;
   width: calc(var(--cell-width) * var(--columns));
   height: calc(var(--cell-height) * var(--layers));
@@ -32,7 +32,7 @@
 .arrow.right { left: 100%; }
 .arrow:disabled { opacity: 0.25; cursor: default; }
 
-.arrow svg {
+.arrow :global(svg) {
   box-sizing: border-box;
   width: min(var(--arrow) * 0.76, var(--cell-height) * 0.9);
   height: auto;
@@ -41,8 +41,8 @@
   background: rgb(46 24 48 / 0.45);
   transition: background 0.15s, color 0.15s;
 }
-.arrow:focus-visible svg { outline: 3px solid var(--cream); outline-offset: 2px; }
+.arrow:focus-visible :global(svg) { outline: 3px solid var(--cream); outline-offset: 2px; }
 
 @media (hover: hover) {
-  .arrow:enabled:hover svg { background: var(--cream); color: var(--soil); }
+  .arrow:enabled:hover :global(svg) { background: var(--cream); color: var(--soil); }
 }

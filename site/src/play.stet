@@ -2,6 +2,7 @@
 import extra/undo
 import ./levels/campaign
 import ./rules/game { Game, Outcome }
+import ./rules/level { Level }
 import ./rules/sky { Move }
 import ./turn { Turn }
 
@@ -17,6 +18,7 @@ pub var turn: Turn? = none
 pub var glide: Glide? = none
 pub var changed_at = Clock.monotonic()
 
+pub live next_level = campaign.after(@level)
 pub live is_over = @game.outcome() != :playing
 
 // The page keeps quiet about the end until the last drop has fallen.
@@ -36,6 +38,11 @@ pub fn take_back() {
   @history.undo(edit @game)
   cut_short()
   @glide = Glide { layer: move.layer, from: F64(move.direction.step) }
+}
+
+pub fn open(next: Level) {
+  @level = next
+  start_over()
 }
 
 pub fn start_over() {

@@ -28,7 +28,16 @@ fn current_scene(milliseconds: F64) -> Scene {
   seconds = if is_still { 0.0 } else { milliseconds / 1000.0 }
   turn_time = F64((Clock.monotonic() - play.changed_at).ms()) / 1000.0
   shifts = List.filled_by(play.game.sky.layers, layer => shift_of(layer, turn_time))
-  Scene { hour: play.level.hour, sky: play.game.sky, turn: play.turn, turn_time, shifts, seconds }
+  rainbow = if play.game.outcome() == :watered { ease_out((turn_time - 1.0) / 1.6) } else { 0.0 }
+  Scene {
+    hour: play.level.hour,
+    sky: play.game.sky,
+    turn: play.turn,
+    turn_time,
+    shifts,
+    rainbow,
+    seconds,
+  }
 }
 
 fn shift_of(layer: Size, time: F64) -> F64 {

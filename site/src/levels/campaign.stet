@@ -5,3 +5,6 @@ import ./evening
 import ./morning
 
 pub const levels: List<Level> = morning.levels + afternoon.levels + evening.levels
+
+// Returns none for the last level, and for one that isn't in the list.
+pub fn after(level: Level) -> Level? { levels.get((try levels.find(level)) + 1) }

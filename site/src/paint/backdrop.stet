@@ -1,5 +1,6 @@
 // The sky's colors, the sun, the far mesas and the plain. None of it takes part in the game.
 import browser
+import math { pi }
 import ../rules/level { Hour }
 import ./layout { Layout }
 import ./pen { Pen, faded, fill_downward, fill_oval, scatter }
@@ -68,6 +69,31 @@ pub fn paint_land(pen: Pen, layout: Layout, hour: Hour) {
     size = (1.0 + 3.5 * depth) * layout.scale()
     y = horizon + (0.04 + depth * 0.85) * layout.cell_height
     fill_oval(pen, "rgb(96 48 24 / 0.16)", scatter(i, 3) * layout.width, y, size * 2.2, size * 0.5)
+  }
+}
+
+// A rainbow spreads from the left as `progress` goes from 0 to 1.
+pub fn paint_rainbow(pen: Pen, layout: Layout, progress: F64) {
+  up = (layout.horizon() - layout.top) * 0.94
+  across = max(layout.board_width() * 0.56, up * 0.85)
+  band = 11.0 * layout.scale()
+  pen.line_width = band
+  pen.line_cap = :butt
+  for i, color in ["#ff5d6c", "#ffa04a", "#ffe66b", "#6fdc8c", "#57b8ff", "#9a7bff"] {
+    inset = band * F64(i)
+    if inset >= up * 0.5 { break }
+    pen.stroke_style = color
+    pen.begin_path()
+    pen.ellipse(
+      layout.width / 2.0,
+      layout.horizon(),
+      across - inset,
+      up - inset,
+      0,
+      pi,
+      pi * (1.0 + progress),
+    )
+    faded(pen, 0.75, () => pen.stroke())
   }
 }
 

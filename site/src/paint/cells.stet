@@ -1,4 +1,4 @@
-// Clouds, damp air and cold air. Each is drawn round the origin, in a cell of about 120 by 100.
+// Clouds, damp air and cold air. Each is drawn round the origin, in a cell of about 114 by 100.
 import browser
 import math { pi }
 import ../rules/cell { Cell, drops_to_condense }

@@ -18,8 +18,8 @@ pub fn Layout.y(self, layer: F64) -> F64 { @top + (layer + 0.5) * @cell_height }
 
 pub fn Layout.board_width(self) -> F64 { F64(@columns) * @cell_width }
 
-// Things are drawn as if a cell were 120 by 100, and then scaled by this to fit the real one.
-pub fn Layout.scale(self) -> F64 { min(@cell_width / 120.0, @cell_height / 100.0) }
+// Things are drawn as if a cell were 114 by 100, and then scaled by this to fit the real one.
+pub fn Layout.scale(self) -> F64 { min(@cell_width / 114.0, @cell_height / 100.0) }
 
 // The line that the gardens and haystacks stand on, and the far edge of the plain behind them.
 pub fn Layout.ground(self) -> F64 { @y(F64(@layers) + 0.42) }

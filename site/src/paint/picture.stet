@@ -3,7 +3,7 @@ import browser
 import ../rules/level { Hour }
 import ../rules/sky { Sky }
 import ../turn { Change, Turn }
-import ./backdrop { paint_land, paint_sky }
+import ./backdrop { paint_land, paint_rainbow, paint_sky }
 import ./cells { paint_change }
 import ./layout { Layout }
 import ./pen { Pen, placed, stroke_path }
@@ -18,6 +18,8 @@ pub data Scene {
   turn_time: F64,
   // How far each layer is drawn to the right of its place, in cells.
   shifts: List<F64>,
+  // How much of the rainbow shows, from 0 to 1.
+  rainbow: F64,
   // This drives the idle motion, such as the bobbing of clouds.
   seconds: F64,
 }
@@ -38,6 +40,7 @@ fn Scene.landed(self, column: Size) -> F64 {
 
 pub fn paint(pen: Pen, layout: Layout, scene: Scene) {
   paint_sky(pen, layout, scene.hour, scene.seconds)
+  if scene.rainbow > 0.0 { paint_rainbow(pen, layout, scene.rainbow) }
   paint_land(pen, layout, scene.hour)
   for layer in 0..layout.layers { paint_layer(pen, layout, scene, layer) }
 

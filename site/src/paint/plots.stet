@@ -1,4 +1,4 @@
-// Gardens, haystacks and bare sand. Each stands on the origin, in a space about 120 wide.
+// Gardens, haystacks and bare sand. Each stands on the origin, in a space about 114 wide.
 import browser
 import math { tau }
 import ../rules/column { Plot }

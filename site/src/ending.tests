@@ -1,0 +1,34 @@
+import test_tabs { BrowserTab, css, role, wait }
+import ./helpers { layer, open_game, slide }
+
+with test_tabs
+
+fn card(tab: BrowserTab) -> List<Text> { tab.texts(css(".ending h3, .ending p")) }
+
+test "a win is announced once the drop has landed, and leads to the next level" {
+  tab = open_game()
+  tab.click("Slide layer 3 right")
+  wait(500ms)
+  expect card(tab).is_empty()
+  wait(1s)
+  expect card(tab) == ["The rain has landed", "1 move, and it can't be done in fewer."]
+  expect tab.is_visible(role(:img, "3 stars")) and tab.count(css(".ending .earned")) == 3
+  tab.press("enter")
+  expect tab.texts(css("h2, #moves, #par")) == ["Virga", "0", "3"]
+  expect card(tab).is_empty()
+}
+
+test "a slower win earns fewer stars" {
+  tab = open_game()
+  slide(tab, "1L 1R 3R")
+  expect card(tab) == ["The rain has landed", "3 moves. It can be done in 1."]
+  expect tab.is_visible(role(:img, "1 star"))
+}
+
+test "when the clouds run out, the player can try again" {
+  tab = open_game()
+  slide(tab, "1L 1L 1L")
+  expect card(tab) == ["The clouds are spent", "A garden is still thirsty."]
+  tab.click("Try again")
+  expect layer(tab, 1) == "dry, dry, cloud of 3, dry, dry" and card(tab).is_empty()
+}
