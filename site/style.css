@@ -22,9 +22,6 @@
 
 #scenery { position: absolute; inset: 0; z-index: -1; width: 100%; height: 100%; }
 
-.game > header { display: flex; align-items: center; gap: 0.25rem; padding: 0.6rem 1.25rem 0; }
-.game h1 { margin-inline-end: auto; font-size: 1.2rem; font-style: italic; font-weight: 500; }
-
 .intro { position: relative; min-height: 5.25rem; padding: 0 1rem 0.75rem; }
 .intro hgroup { text-align: center; }
 .intro.covered hgroup { opacity: 0; }

@@ -1,5 +1,6 @@
 // The card that says how a game ended, and offers the next step.
 import icons { Icon }
+import ./menu
 import ./play
 import ./stars { Stars }
 
@@ -32,6 +33,8 @@ view Win() {
       <button class="primary" autofocus on.click={play.open(next)}>
         "Next sky"<Icon name={icons.arrow_right}/>
       </button>
+    } else {
+      <button class="primary" autofocus on.click={menu.show(:skies)}>"Choose a sky"</button>
     }
   </section>
 }

@@ -1,5 +1,5 @@
 import test_tabs { BrowserTab, css, role, wait }
-import ./helpers { layer, open_game, slide }
+import ./helpers { choose, ground, layer, open_game, slide }
 
 with test_tabs
 
@@ -31,4 +31,23 @@ test "when the clouds run out, the player can try again" {
   expect card(tab) == ["The clouds are spent", "A garden is still thirsty."]
   tab.click("Try again")
   expect layer(tab, 1) == "dry, dry, cloud of 3, dry, dry" and card(tab).is_empty()
+}
+
+test "a drop on the hay loses, and Undo dries it" {
+  tab = open_game()
+  choose(tab, "Make Hay")
+  slide(tab, "3L 3R")
+  expect card(tab) == ["The hay is wet", "One drop is enough to spoil it."]
+  expect ground(tab) == "Ground: garden that needs 1, wet hay, hay, puddle, sand"
+  tab.click("Undo")
+  expect card(tab).is_empty()
+  expect ground(tab) == "Ground: garden that needs 1, hay, hay, sand, sand"
+}
+
+test "the last level leads back to the list" {
+  tab = open_game()
+  choose(tab, "Petrichor")
+  slide(tab, "1L 3L 3L 1R 1L 4R 3R")
+  tab.click("Choose a sky")
+  expect tab.is_visible("Petrichor, 3 stars")
 }

@@ -25,3 +25,9 @@ pub fn layer(tab: BrowserTab, number: Int) -> Text {
 }
 
 pub fn ground(tab: BrowserTab) -> Text { tab.texts(css("#ground")).join("") }
+
+// Opens a level that hasn't been won.
+pub fn choose(tab: BrowserTab, title: Str) {
+  tab.click(css("#skies"))
+  tab.click("{title}, 0 stars")
+}

@@ -4,13 +4,14 @@ import ./levels/campaign
 import ./rules/game { Game, Outcome }
 import ./rules/level { Level }
 import ./rules/sky { Move }
+import ./saved
 import ./turn { Turn }
 
 // A layer that's easing into its place, from a number of cells to the right of it.
 pub data Glide { layer: Size, from: F64 }
 
-pub var level = campaign.levels[0]
-pub var game = campaign.levels[0].start()
+pub var level = campaign.first_unwon(saved.scores)
+pub var game = @level.start()
 var history = undo.History<Game>.new()
 
 // The game changes at once, and the picture catches up. So a quick player never has to wait.
@@ -28,6 +29,7 @@ pub fn slide(move: Move) {
   before = @game
   showers = @game.play(move) else return
   @history.record(before)
+  if @game.outcome() == :watered { saved.record_win(@level.title, @game.moves.size) }
   @glide = Glide { layer: move.layer, from: F64(-move.direction.step) }
   @changed_at = Clock.monotonic()
   play_out(Turn { slid: before.sky.slid(move), showers })

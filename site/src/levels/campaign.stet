@@ -1,5 +1,6 @@
 // All the levels, in the order that they're played.
 import ../rules/level { Level }
+import ../rules/scores { Scores }
 import ./afternoon
 import ./evening
 import ./morning
@@ -8,3 +9,8 @@ pub const levels: List<Level> = morning.levels + afternoon.levels + evening.leve
 
 // Returns none for the last level, and for one that isn't in the list.
 pub fn after(level: Level) -> Level? { levels.get((try levels.find(level)) + 1) }
+
+// Where a visit starts. That's the first level if all of them have been won.
+pub fn first_unwon(scores: Scores) -> Level {
+  levels.first_where(level => scores.stars(level) == 0) else levels[0]
+}

@@ -1,0 +1,44 @@
+// The dialog that lists the levels, with the stars that each has earned.
+import ./levels/campaign
+import ./modal { Modal }
+import ./play
+import ./rules/level { Hour, Level }
+import ./saved
+import ./stars { Stars }
+
+pub view Picker(on.close) {
+  live earned = campaign.levels.sum(level => saved.scores.stars(level))
+
+  <Modal title="Choose a sky" on.close={on.close()}>
+    <p id="earned">"You have {@earned} of {campaign.levels.size * 3} stars."</p>
+    for hour in Hour.all {
+      <h3>{hour.title}</h3>
+      <div class="tiles">
+        for index, level in campaign.levels key index {
+          if level.hour != hour { continue }
+          <Tile level={level} mark="{index + 1}" on.choose={on.close()}/>
+        }
+      </div>
+    }
+  </Modal>
+}
+
+view Tile(level: Level, mark: Str, on.choose) {
+  live stars = saved.scores.stars(level)
+  live is_current = level == play.level
+
+  <button
+    class="plain tile {level.hour.name}"
+    aria-label="{level.title}, {@stars.with_noun("star", "stars")}"
+    aria-current={if @is_current { "true" } else { "false" }}
+    autofocus={@is_current}
+    on.click={
+      play.open(level)
+      on.choose()
+    }
+  >
+    <b>{mark}</b>
+    <span class="title">{level.title}</span>
+    <Stars count={@stars}/>
+  </button>
+}

@@ -1,0 +1,74 @@
+import test_tabs { BrowserTab, css, role }
+import ./helpers { choose, layer, open_game, slide }
+
+with test_tabs
+
+fn earned(tab: BrowserTab) -> Text {
+  tab.click(css("#skies"))
+  text = tab.texts(css("#earned")).join("")
+  tab.click("Close")
+  text
+}
+
+test "any level can be chosen, even while a drop is falling" {
+  tab = open_game()
+  tab.click("Slide layer 1 left")
+  choose(tab, "High Summer")
+  expect not tab.is_visible(role(:dialog))
+  expect tab.texts(css("#skies, h2, #moves, #par")) == ["Sky 11 of 18", "High Summer", "0", "5"]
+  expect layer(tab, 5) == "damp, dry, dry, dry, dry" and tab.is_disabled("Undo")
+}
+
+test "closing the list leaves the game as it was" {
+  tab = open_game()
+  slide(tab, "1L")
+  tab.click("Sky 1 of 18")
+  expect tab.is_visible(role(:dialog))
+  tab.press("escape")
+  expect not tab.is_visible(role(:dialog)) and tab.texts(css("#moves")) == ["1"]
+}
+
+test "the best win is the one that counts" {
+  tab = open_game()
+  expect earned(tab) == "You have 0 of 54 stars."
+  slide(tab, "1L 1R 3R")
+  expect earned(tab) == "You have 1 of 54 stars."
+  tab.click("Restart")
+  slide(tab, "3R")
+  tab.click("Restart")
+  slide(tab, "1L 1R 3R")
+  expect earned(tab) == "You have 3 of 54 stars."
+}
+
+test "a loss earns nothing" {
+  tab = open_game()
+  slide(tab, "1L 1L 1L")
+  expect earned(tab) == "You have 0 of 54 stars."
+}
+
+test "a win is kept though the page is reloaded as the drop falls, and play goes on from there" {
+  tab = open_game()
+  tab.click("Slide layer 3 right")
+  tab.reload()
+  expect tab.texts(css("h2")) == ["Virga"]
+  expect earned(tab) == "You have 3 of 54 stars."
+}
+
+test "two tabs add to the same stars, and neither disturbs the other's game" {
+  first = open_game()
+  second = open_game()
+  choose(second, "Round the World")
+  second.click("Slide layer 1 right")
+  slide(first, "3R")
+  slide(second, "3L")
+  expect earned(first) == "You have 6 of 54 stars." and earned(second) == earned(first)
+  expect first.texts(css("h2")) == ["First Drop"]
+}
+
+test "scores that can't be read don't stop the game" {
+  tab = open_game()
+  tab.store(:local, "scores", "\{\"best\": 7")
+  tab.reload()
+  slide(tab, "3R")
+  expect earned(tab) == "You have 3 of 54 stars."
+}
