@@ -14,6 +14,17 @@
 
 .layer { position: relative; height: var(--cell-height); }
 
+.track {
+  position: absolute;
+  inset: 2px 0;
+  border-radius: calc(min(var(--cell-width) / 1.14, var(--cell-height)) * 0.2);
+  touch-action: none;
+  user-select: none;
+  transition: box-shadow 0.15s;
+}
+.track.free { cursor: grab; }
+.track.held { box-shadow: 0 0 0 2px rgb(255 246 230 / 0.8); cursor: grabbing; }
+
 /* The whole end of a layer takes the click, though only the disc in it shows. */
 .arrow {
   position: absolute;
@@ -44,5 +55,6 @@
 .arrow:focus-visible :global(svg) { outline: 3px solid var(--cream); outline-offset: 2px; }
 
 @media (hover: hover) {
+  .layer:hover .track.free:not(.held) { box-shadow: 0 0 0 2px rgb(255 246 230 / 0.45); }
   .arrow:enabled:hover :global(svg) { background: var(--cream); color: var(--soil); }
 }

@@ -11,12 +11,31 @@ pub view Board() {
     <div id="air" style.--columns={@sky.columns.size} style.--layers={@sky.layers}>
       for layer in 0..@sky.layers {
         <div class="layer" role="group" aria-label={describe_layer(@sky, layer)}>
+          <Track layer={layer}/>
           for direction in Direction.all { <Arrow move={Move { layer, direction }}/> }
         </div>
       }
     </div>
     <p id="ground" class="sr-only">{describe_ground(@sky)}</p>
   </div>
+}
+
+// The part of a layer that can be dragged.
+view Track(layer: Size) {
+  <div
+    class="track"
+    class.free={not play.is_over}
+    class.held={play.grip?.layer == layer}
+    on.pointerdown={if event.button == 0 { play.grab(layer, event.id, event.client_x) }}
+    on.pointermove={play.pull(
+      event.id,
+      event.client_x,
+      event.width / F64(play.game.sky.columns.size),
+    )}
+    on.pointerup={play.let_go(event.id)}
+    on.pointercancel={if play.grip?.pointer == event.id { play.put_back() }}
+    on.contextmenu={play.put_back()}
+  ></div>
 }
 
 view Arrow(move: Move) {

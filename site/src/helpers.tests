@@ -31,3 +31,16 @@ pub fn choose(tab: BrowserTab, title: Str) {
   tab.click(css("#skies"))
   tab.click("{title}, 0 stars")
 }
+
+pub fn track(number: Int) -> Text { css(".layer:nth-child({number}) .track") }
+
+// Presses on a layer and pulls it to the right by a number of cells, without letting go.
+pub fn hold(tab: BrowserTab, number: Int, cells: F64) {
+  box = tab.bounding_box(track(number))
+  cell_width = box.width / F64(layer(tab, number).split(',').list().size)
+  tab.point_at(track(number), box.width / 2.0, 20.0)
+  tab.pointer_down()
+  tab.point_at(track(number), box.width / 2.0 + cells * cell_width, 20.0)
+}
+
+pub fn moves(tab: BrowserTab) -> Text { tab.texts(css("#moves")).join("") }

@@ -1,6 +1,8 @@
-// The game that's being played, and the move that's playing out on the screen.
+// The game that's being played, and what's moving on the screen because of it.
 import extra/undo
+import ./grip { Grip }
 import ./levels/campaign
+import ./rules/column { Drop }
 import ./rules/game { Game, Outcome }
 import ./rules/level { Level }
 import ./rules/sky { Move }
@@ -8,7 +10,7 @@ import ./saved
 import ./turn { Turn }
 
 // A layer that's easing into its place, from a number of cells to the right of it.
-pub data Glide { layer: Size, from: F64 }
+pub data Glide { layer: Size, from: F64, began: MonotonicTime }
 
 pub var level = campaign.first_unwon(saved.scores)
 pub var game = @level.start()
@@ -16,8 +18,9 @@ var history = undo.History<Game>.new()
 
 // The game changes at once, and the picture catches up. So a quick player never has to wait.
 pub var turn: Turn? = none
+pub var turn_began = Clock.monotonic()
 pub var glide: Glide? = none
-pub var changed_at = Clock.monotonic()
+pub var grip: Grip? = none
 
 pub live next_level = campaign.after(@level)
 pub live is_over = @game.outcome() != :playing
@@ -25,13 +28,21 @@ pub live is_over = @game.outcome() != :playing
 // The page keeps quiet about the end until the last drop has fallen.
 pub live shown_outcome: Outcome = if @turn is none { @game.outcome() } else { :playing }
 
-pub fn slide(move: Move) {
+// Where each column's drops would fall if the layer that's held were let go.
+pub live forecast = showers_after(@game, @grip?.move())
+
+fn showers_after(take trial: Game, move: Move?) -> List<List<Drop>> {
+  trial.play(move else return []) else []
+}
+
+// `shift` is how far the layer has already been dragged.
+pub fn slide(move: Move, shift: F64 = 0.0) {
   before = @game
   showers = @game.play(move) else return
   @history.record(before)
   if @game.outcome() == :watered { saved.record_win(@level.title, @game.moves.size) }
-  @glide = Glide { layer: move.layer, from: F64(-move.direction.step) }
-  @changed_at = Clock.monotonic()
+  cut_short()
+  ease_in(move.layer, shift - F64(move.direction.step))
   play_out(Turn { slid: before.sky.slid(move), showers })
 }
 
@@ -39,12 +50,7 @@ pub fn take_back() {
   move = @game.moves.last() else return
   @history.undo(edit @game)
   cut_short()
-  @glide = Glide { layer: move.layer, from: F64(move.direction.step) }
-}
-
-pub fn open(next: Level) {
-  @level = next
-  start_over()
+  ease_in(move.layer, F64(move.direction.step))
 }
 
 pub fn start_over() {
@@ -53,17 +59,55 @@ pub fn start_over() {
   cut_short()
 }
 
+pub fn open(next: Level) {
+  @level = next
+  start_over()
+}
+
+// Only one layer can be held at a time, so a second finger is ignored.
+pub fn grab(layer: Size, pointer: Int, x: F64) {
+  if @grip is none and not @is_over { @grip = Grip { layer, pointer, start_x: x } }
+}
+
+pub fn pull(pointer: Int, x: F64, cell_width: F64) {
+  if edit @grip is some(held) and held.pointer == pointer { held.pull_to(x, cell_width) }
+}
+
+pub fn let_go(pointer: Int) {
+  held = @grip else return
+  if held.pointer != pointer { return }
+  if held.move() is some(move) { slide(move, shift: held.shift) } else { put_back() }
+}
+
+// Ends a drag without making a move.
+pub fn put_back() {
+  held = @grip.take() else return
+  ease_in(held.layer, held.shift)
+}
+
+// A button that's let go while another window has the focus may never be reported.
+task put_back_on_blur {
+  loop {
+    await Window.wait_for(["blur"])
+    put_back()
+  }
+}
+
+fn ease_in(layer: Size, from: F64) { @glide = Glide { layer, from, began: Clock.monotonic() } }
+
+// Whatever was moving, or was held, belonged to the sky as it used to be.
 fn cut_short() {
   play_out.stop()
   @turn = none
   @glide = none
-  @changed_at = Clock.monotonic()
+  @grip = none
 }
 
 action play_out(next: Turn) {
   restart if running
 
   @turn = next
+  @turn_began = Clock.monotonic()
   await sleep(Duration.from_ms((next.length() * 1000.0).to_int_clamped(0, 10_000)))
   @turn = none
 }

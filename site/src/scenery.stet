@@ -25,25 +25,27 @@ fn keep_painting(canvas: HTMLCanvasElement) {
 
 fn current_scene(milliseconds: F64) -> Scene {
   is_still = Window.matches_media("(prefers-reduced-motion: reduce)")
-  seconds = if is_still { 0.0 } else { milliseconds / 1000.0 }
-  turn_time = F64((Clock.monotonic() - play.changed_at).ms()) / 1000.0
-  shifts = List.filled_by(play.game.sky.layers, layer => shift_of(layer, turn_time))
-  rainbow = if play.game.outcome() == :watered { ease_out((turn_time - 1.0) / 1.6) } else { 0.0 }
+  turn_time = seconds_since(play.turn_began)
   Scene {
     hour: play.level.hour,
     sky: play.game.sky,
     turn: play.turn,
     turn_time,
-    shifts,
-    rainbow,
-    seconds,
+    forecast: play.forecast,
+    shifts: List.filled_by(play.game.sky.layers, layer => shift_of(layer)),
+    rainbow: if play.game.outcome() == :watered { ease_out((turn_time - 1.0) / 1.6) } else { 0.0 },
+    seconds: if is_still { 0.0 } else { milliseconds / 1000.0 },
   }
 }
 
-fn shift_of(layer: Size, time: F64) -> F64 {
+fn shift_of(layer: Size) -> F64 {
+  if play.grip is some(grip) and grip.layer == layer { return grip.shift }
   glide = play.glide else return 0.0
-  if glide.layer == layer { glide.from * (1.0 - ease_out(time / slide_time)) } else { 0.0 }
+  if glide.layer != layer { return 0.0 }
+  glide.from * (1.0 - ease_out(seconds_since(glide.began) / slide_time))
 }
+
+fn seconds_since(start: MonotonicTime) -> F64 { F64((Clock.monotonic() - start).ms()) / 1000.0 }
 
 // Returns none if the board has no room to be drawn in.
 fn measure() -> Layout? {

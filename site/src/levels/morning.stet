@@ -4,7 +4,7 @@ import ../rules/level { Level }
 pub const levels: List<Level> = [
   Level {
     title: "First Drop",
-    note: "Dry air drinks any drop, but damp air lets it through. Slide the lowest layer to the right.",
+    note: "Dry air drinks any drop, but damp air lets it through. Drag the lowest layer to the right.",
     hour: :morning,
     par: 1,
     chart: """

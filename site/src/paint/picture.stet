@@ -1,5 +1,6 @@
 // Paints one whole frame, from the back to the front.
 import browser
+import ../rules/column { Drop }
 import ../rules/level { Hour }
 import ../rules/sky { Sky }
 import ../turn { Change, Turn }
@@ -8,7 +9,7 @@ import ./cells { paint_change }
 import ./layout { Layout }
 import ./pen { Pen, placed, stroke_path }
 import ./plots { paint_plot }
-import ./rain { paint_rain }
+import ./rain { paint_forecast, paint_rain }
 
 pub data Scene {
   hour: Hour,
@@ -16,6 +17,8 @@ pub data Scene {
   // The move that's playing out, if any, and how many seconds it has run for.
   turn: Turn?,
   turn_time: F64,
+  // The drops that would fall in each column, if the layer that's held were let go.
+  forecast: List<List<Drop>>,
   // How far each layer is drawn to the right of its place, in cells.
   shifts: List<F64>,
   // How much of the rainbow shows, from 0 to 1.
@@ -51,6 +54,11 @@ pub fn paint(pen: Pen, layout: Layout, scene: Scene) {
   }
 
   if scene.turn is some(turn) { paint_rain(pen, layout, turn, scene.turn_time) }
+  for x, drops in scene.forecast {
+    for drop in drops {
+      paint_forecast(pen, layout, x, drop, scene.sky.columns[x].plot)
+    }
+  }
 }
 
 fn paint_layer(pen: Pen, layout: Layout, scene: Scene, layer: Size) {

@@ -1,7 +1,7 @@
 // Drops on their way down, and the puff or the splash that each one ends in.
 import browser
 import math { pi, tau }
-import ../rules/column { Drop }
+import ../rules/column { Drop, Plot }
 import ../turn { Turn, arrival, layers_fallen, slide_time, soak_time }
 import ./layout { Layout }
 import ./pen {
@@ -23,13 +23,28 @@ fn paint_fall(pen: Pen, layout: Layout, x: F64, drop: Drop, time: F64) {
   faded(pen, 1.0 - after, () => paint_streaks(pen, x, top, y, layout.scale()))
   placed(pen, x, y, layout.scale(), () => {
     if progress < 1.0 {
-      paint_drop(pen)
+      paint_drop(pen, water_color)
     } else if drop.to == layout.layers {
       faded(pen, 1.0 - after * after, () => paint_splash(pen, after))
     } else {
       faded(pen, 1.0 - after, () => paint_puff(pen, ease_out(after)))
     }
   })
+}
+
+// A dotted line shows where a drop would fall. It's red if it ends on the hay.
+pub fn paint_forecast(pen: Pen, layout: Layout, column: Size, drop: Drop, plot: Plot) {
+  (top, bottom) = ends_of(layout, drop)
+  (x, scale) = (layout.x(F64(column)), layout.scale())
+  color = if drop.to == layout.layers and plot == :hay { "#e02424" } else { water_color }
+  pen.begin_path()
+  pen.move_to(x, bottom)
+  pen.line_to(x, top)
+  pen.set_line_dash([0.1, 13.0 * scale])
+  stroke_path(pen, "#fff", 8.0 * scale)
+  stroke_path(pen, color, 4.5 * scale)
+  pen.set_line_dash(List<F64>())
+  placed(pen, x, bottom, scale, () => paint_drop(pen, color))
 }
 
 // The heights at which a drop leaves its cloud and stops.
@@ -39,9 +54,9 @@ fn ends_of(layout: Layout, drop: Drop) -> (F64, F64) {
   (top, layout.ground() - 22.0 * layout.scale())
 }
 
-fn paint_drop(pen: Pen) {
+fn paint_drop(pen: Pen, color: Str) {
   trace_drop(pen, 0.0, 0.0, 9.0)
-  pen.fill_style = water_color
+  pen.fill_style = color
   pen.fill()
   stroke_path(pen, "#fff", 2.2)
 }
