@@ -53,6 +53,12 @@
   transition: background 0.15s, color 0.15s;
 }
 .arrow:focus-visible :global(svg) { outline: 3px solid var(--cream); outline-offset: 2px; }
+.arrow.hinted :global(svg) { background: #ffd84d; color: var(--soil); animation: beckon 1.2s infinite; }
+
+@keyframes beckon {
+  from { box-shadow: 0 0 0 0 rgb(255 216 77 / 0.8); }
+  to { box-shadow: 0 0 0 1rem rgb(255 216 77 / 0); }
+}
 
 @media (hover: hover) {
   .layer:hover .track.free:not(.held) { box-shadow: 0 0 0 2px rgb(255 246 230 / 0.45); }

@@ -41,6 +41,7 @@ view Track(layer: Size) {
 view Arrow(move: Move) {
   <button
     class="plain arrow {move.direction.name}"
+    class.hinted={play.hint is some(:slide(hinted, _)) and hinted == move}
     aria-label="Slide layer {move.layer + 1} {move.direction.name}"
     disabled={play.is_over}
     on.click={play.slide(move)}

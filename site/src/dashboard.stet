@@ -13,6 +13,9 @@ pub view Dashboard() {
     </dl>
     <Water/>
     <div class="buttons">
+      <button disabled={play.is_over} on.click={play.ask_for_hint()}>
+        <Icon name={icons.lightbulb}/>"Hint"
+      </button>
       <button disabled={@moves == 0} on.click={play.take_back()}>
         <Icon name={icons.undo_2}/>"Undo"
       </button>

@@ -1,5 +1,5 @@
 import test_tabs { BrowserTab, css, wait }
-import ./helpers { ground, layer, open_game, slide }
+import ./helpers { choose, ground, layer, open_game, slide }
 
 with test_tabs
 
@@ -48,4 +48,30 @@ test "Undo doesn't reach back past a restart" {
   slide(tab, "2L")
   tab.click("Undo")
   expect layer(tab, 1) == "dry, dry, cloud of 3, dry, dry" and tab.is_disabled("Undo")
+}
+
+test "following the lit arrow wins the hardest level in par" {
+  tab = open_game()
+  choose(tab, "Petrichor")
+  for left in reverse 1..=7 {
+    tab.click("Hint")
+    arrow = tab.name_of(css(".hinted"))
+    expect tab.texts(css("#hint"))
+      == ["{arrow}. You can win in {left.with_noun("move", "moves")} from here."]
+    tab.click(arrow)
+    expect tab.count(css(".hinted")) == 0
+  }
+
+  wait(2s)
+  expect tab.is_visible("7 moves, and it can't be done in fewer.") and tab.is_disabled("Hint")
+}
+
+test "a hint owns up when the game can't be won, and goes once the sky changes" {
+  tab = open_game()
+  slide(tab, "1L 1L")
+  tab.click("Hint")
+  expect tab.texts(css("#hint mark")) == ["There's no way to win from here. Undo 1 move."]
+  expect tab.count(css(".hinted")) == 0
+  tab.click("Undo")
+  expect tab.count(css("#hint mark")) == 0
 }

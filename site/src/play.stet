@@ -4,6 +4,7 @@ import ./grip { Grip }
 import ./levels/campaign
 import ./rules/column { Drop }
 import ./rules/game { Game, Outcome }
+import ./rules/hint { Hint, hint_for }
 import ./rules/level { Level }
 import ./rules/sky { Move }
 import ./saved
@@ -15,6 +16,7 @@ pub data Glide { layer: Size, from: F64, began: MonotonicTime }
 pub var level = campaign.first_unwon(saved.scores)
 pub var game = @level.start()
 var history = undo.History<Game>.new()
+pub var hint: Hint? = none
 
 // The game changes at once, and the picture catches up. So a quick player never has to wait.
 pub var turn: Turn? = none
@@ -64,6 +66,10 @@ pub fn open(next: Level) {
   start_over()
 }
 
+pub fn ask_for_hint() {
+  if not @is_over { @hint = hint_for(@level.start(), @game.moves) }
+}
+
 // Only one layer can be held at a time, so a second finger is ignored.
 pub fn grab(layer: Size, pointer: Int, x: F64) {
   if @grip is none and not @is_over { @grip = Grip { layer, pointer, start_x: x } }
@@ -95,12 +101,13 @@ task put_back_on_blur {
 
 fn ease_in(layer: Size, from: F64) { @glide = Glide { layer, from, began: Clock.monotonic() } }
 
-// Whatever was moving, or was held, belonged to the sky as it used to be.
+// Whatever was moving, held or hinted at belonged to the sky as it used to be.
 fn cut_short() {
   play_out.stop()
   @turn = none
   @glide = none
   @grip = none
+  @hint = none
 }
 
 action play_out(next: Turn) {

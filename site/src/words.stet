@@ -1,6 +1,7 @@
 // Puts the sky into words.
 import ./rules/cell { Cell }
 import ./rules/column { Column }
+import ./rules/hint { Hint }
 import ./rules/sky { Sky }
 
 // People count the layers from 1, at the top.
@@ -11,6 +12,16 @@ pub fn describe_layer(sky: Sky, layer: Size) -> Text {
 
 pub fn describe_ground(sky: Sky) -> Text {
   "Ground: {sky.columns.map(column => describe_plot(column)).join(", ")}"
+}
+
+pub fn describe_hint(hint: Hint) -> Text {
+  match hint {
+    :slide(move, moves_to_win) => {
+      moves = moves_to_win.with_noun("move", "moves")
+      "Slide layer {move.layer + 1} {move.direction.name}. You can win in {moves} from here."
+    }
+    :go_back(moves) => "There's no way to win from here. Undo {moves.with_noun("move", "moves")}."
+  }
 }
 
 fn describe_cell(cell: Cell) -> Text {
