@@ -2,13 +2,14 @@
 import ./board { Board }
 import ./dashboard { Dashboard }
 import ./ending { Ending }
+import ./keys
 import ./menu { Menu }
 import ./play
 import ./scenery { Scenery }
 import ./words { describe_hint }
 
 view Page() {
-  <main class="game dark">
+  <main class="game dark" on.keydown={keys.press(event)}>
     <Scenery/>
     <Menu/>
     <Intro/>

@@ -23,6 +23,7 @@
   transition: box-shadow 0.15s;
 }
 .track.free { cursor: grab; }
+.track.free.chosen { outline: 3px solid var(--cream); outline-offset: -1px; }
 .track.held { box-shadow: 0 0 0 2px rgb(255 246 230 / 0.8); cursor: grabbing; }
 
 /* The whole end of a layer takes the click, though only the disc in it shows. */

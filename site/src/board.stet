@@ -16,6 +16,9 @@ pub view Board() {
         </div>
       }
     </div>
+    <p id="chosen" class="sr-only" role="status">
+      if play.chosen_layer is some(layer) { {describe_layer(@sky, layer)} }
+    </p>
     <p id="ground" class="sr-only">{describe_ground(@sky)}</p>
   </div>
 }
@@ -25,6 +28,7 @@ view Track(layer: Size) {
   <div
     class="track"
     class.free={not play.is_over}
+    class.chosen={play.chosen_layer == layer}
     class.held={play.grip?.layer == layer}
     on.pointerdown={if event.button == 0 { play.grab(layer, event.id, event.client_x) }}
     on.pointermove={play.pull(

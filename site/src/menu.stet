@@ -1,10 +1,12 @@
 // The bar along the top, and the dialogs that it opens.
 import icons { Icon }
+import widgets/tooltips
+import ./help { Help }
 import ./levels/campaign
 import ./picker { Picker }
 import ./play
 
-pub type Sheet = skies
+pub type Sheet = skies | help
 
 var sheet: Sheet? = none
 
@@ -19,6 +21,16 @@ pub view Menu() {
         "Sky {index + 1} of {campaign.levels.size}"
       }
     </button>
+    <button
+      class="ghost icon"
+      aria-label="How to play"
+      data-tip="How to play"
+      on.click={show(:help)}
+    >
+      <Icon name={icons.circle_question_mark}/>
+    </button>
   </header>
+  <tooltips.Tooltips/>
+  if @sheet == :help { <Help on.close={@sheet = none}/> }
   if @sheet == :skies { <Picker on.close={@sheet = none}/> }
 }

@@ -18,6 +18,9 @@ pub var game = @level.start()
 var history = undo.History<Game>.new()
 pub var hint: Hint? = none
 
+// The layer that the arrow keys slide. There's none until one of them has been pressed.
+pub var chosen_layer: Size? = none
+
 // The game changes at once, and the picture catches up. So a quick player never has to wait.
 pub var turn: Turn? = none
 pub var turn_began = Clock.monotonic()
@@ -63,7 +66,14 @@ pub fn start_over() {
 
 pub fn open(next: Level) {
   @level = next
+  @chosen_layer = none
   start_over()
+}
+
+// The choice starts at the top layer, and stops at either end.
+pub fn choose_layer(step: Int) {
+  layer = if @chosen_layer is some(current) { current + step } else { 0 }
+  @chosen_layer = layer.clamp(0, @game.sky.layers - 1)
 }
 
 pub fn ask_for_hint() {

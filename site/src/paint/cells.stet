@@ -3,7 +3,6 @@ import browser
 import math { pi }
 import ../rules/cell { Cell, drops_to_condense }
 import ../turn { Change }
-import ./layout { Layout }
 import ./pen {
   Pen, ease_out, faded, fill_downward, fill_oval, placed, stroke_path, trace_drop, water_color,
 }
@@ -14,18 +13,18 @@ const mist_bands: List<(F64, F64)> = [
 ]
 
 // What a cell was fades away while what it has become swells into its place.
-pub fn paint_change(pen: Pen, layout: Layout, change: Change, seconds: F64) {
+pub fn paint_change(pen: Pen, change: Change, height: F64, seconds: F64) {
   blend = if change.was.is_cloud() and change.now.is_cloud() { 1.0 } else { ease_out(change.blend) }
-  faded(pen, 1.0 - blend, () => paint_cell(pen, layout, change.was, seconds))
+  faded(pen, 1.0 - blend, () => paint_cell(pen, change.was, height, seconds))
   placed(pen, 0.0, 0.0, 0.6 + 0.4 * blend, () => {
-    faded(pen, blend, () => paint_cell(pen, layout, change.now, seconds))
+    faded(pen, blend, () => paint_cell(pen, change.now, height, seconds))
   })
 }
 
-fn paint_cell(pen: Pen, layout: Layout, cell: Cell, seconds: F64) {
+pub fn paint_cell(pen: Pen, cell: Cell, height: F64, seconds: F64) {
   match cell {
     :dry => fill_oval(pen, "rgb(255 246 230 / 0.6)", 0.0, 0.0, 2.8, 2.8)
-    :damp => paint_damp(pen, layout, seconds)
+    :damp => paint_damp(pen, height, seconds)
     :cold(gathered) => paint_cold(pen, gathered, seconds)
     :cloud(drops) => paint_cloud(pen, drops, seconds)
   }
@@ -33,8 +32,8 @@ fn paint_cell(pen: Pen, layout: Layout, cell: Cell, seconds: F64) {
 
 // Damp air is a bank of mist in drifting bands. It fills its cell's height, whatever the cell's
 // shape, so that a stack of it reads as one shaft.
-fn paint_damp(pen: Pen, layout: Layout, seconds: F64) {
-  down = layout.cell_height / layout.scale() / 2.0 - 5.0
+fn paint_damp(pen: Pen, height: F64, seconds: F64) {
+  down = height / 2.0 - 5.0
   band = down * 2.0 / 5.0
   fill_downward(pen, -down, down, ["rgb(142 216 248 / 0.92)", "rgb(70 162 230 / 0.92)"])
   pen.begin_path()

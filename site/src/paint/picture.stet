@@ -74,7 +74,12 @@ fn paint_layer(pen: Pen, layout: Layout, scene: Scene, layer: Size) {
     change = scene.cell(place.floor_mod(layout.columns), layer)
     x = layout.x(F64(place) + scene.shifts[layer])
     placed(pen, x, layout.y(F64(layer)), layout.scale(), () => {
-      paint_change(pen, layout, change, scene.seconds + F64(layer) * 2.0)
+      paint_change(
+        pen,
+        change,
+        layout.cell_height / layout.scale(),
+        scene.seconds + F64(layer) * 2.0,
+      )
     })
   }
 
