@@ -19,6 +19,8 @@ pub view Menu() {
       <Icon name={icons.layout_grid}/>
       if campaign.levels.find(play.level) is some(index) {
         "Sky {index + 1} of {campaign.levels.size}"
+      } else {
+        "Daily sky"
       }
     </button>
     <button

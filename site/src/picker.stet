@@ -1,5 +1,7 @@
 // The dialog that lists the levels, with the stars that each has earned.
+import locale
 import ./levels/campaign
+import ./levels/daily { daily_level }
 import ./modal { Modal }
 import ./play
 import ./rules/level { Hour, Level }
@@ -7,6 +9,7 @@ import ./saved
 import ./stars { Stars }
 
 pub view Picker(on.close) {
+  var daily = locale.local_date(Clock.now()).map(today => daily_level(today))
   live earned = campaign.levels.sum(level => saved.scores.stars(level))
 
   <Modal title="Choose a sky" on.close={on.close()}>
@@ -19,6 +22,10 @@ pub view Picker(on.close) {
           <Tile level={level} mark="{index + 1}" on.choose={on.close()}/>
         }
       </div>
+    }
+    if @daily is some(level) {
+      <h3>"A new one every day"</h3>
+      <div class="daily"><Tile level={level} mark="Today" on.choose={on.close()}/></div>
     }
   </Modal>
 }

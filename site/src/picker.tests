@@ -1,4 +1,4 @@
-import test_tabs { BrowserTab, css, role }
+import test_tabs { BrowserTab, css, open_blank_tab, role }
 import ./helpers { choose, layer, open_game, slide }
 
 with test_tabs
@@ -71,4 +71,28 @@ test "scores that can't be read don't stop the game" {
   tab.reload()
   slide(tab, "3R")
   expect earned(tab) == "You have 3 of 54 stars."
+}
+
+test "today's sky can be won by its hints, and keeps its own stars" {
+  tab = open_game()
+  choose(tab, "Sky of 2027-03-01")
+  expect tab.texts(css("#skies, h2")) == ["Daily sky", "Sky of 2027-03-01"]
+  while tab.is_enabled("Hint") {
+    tab.click("Hint")
+    tab.click(css(".hinted"))
+  }
+
+  expect tab.texts(css("#moves")) == tab.texts(css("#par"))
+  tab.reload()
+  tab.click(css("#skies"))
+  expect tab.is_visible("Sky of 2027-03-01, 3 stars")
+  expect tab.texts(css("#earned")) == ["You have 0 of 54 stars."]
+}
+
+test "today is the player's own date" {
+  tab = open_blank_tab()
+  tab.set_time_zone("Pacific/Honolulu")
+  tab.visit("/")
+  tab.click(css("#skies"))
+  expect tab.is_visible("Sky of 2027-02-28, 0 stars")
 }
