@@ -24,3 +24,12 @@ test "doing what the first level says waters its garden, and ends the game" {
   expect ground(tab) == "Ground: sand, sand, watered garden, sand, sand"
   expect tab.is_disabled("Slide layer 1 left")
 }
+
+test "the sound stays off after a reload" {
+  tab = open_game()
+  tab.click("Turn sound off")
+  tab.reload()
+  slide(tab, "3R")
+  tab.click("Turn sound on")
+  expect tab.is_visible("Turn sound off")
+}

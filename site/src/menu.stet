@@ -5,6 +5,7 @@ import ./help { Help }
 import ./levels/campaign
 import ./picker { Picker }
 import ./play
+import ./saved
 
 pub type Sheet = skies | help
 
@@ -13,6 +14,8 @@ var sheet: Sheet? = none
 pub fn show(chosen: Sheet) { @sheet = chosen }
 
 pub view Menu() {
+  live sound_label = if saved.is_muted { "Turn sound on" } else { "Turn sound off" }
+
   <header>
     <h1>"Rain That Never Lands"</h1>
     <button id="skies" class="ghost" on.click={show(:skies)}>
@@ -22,6 +25,14 @@ pub view Menu() {
       } else {
         "Daily sky"
       }
+    </button>
+    <button
+      class="ghost icon"
+      aria-label={@sound_label}
+      data-tip={@sound_label}
+      on.click={saved.toggle_sound()}
+    >
+      <Icon name={if saved.is_muted { icons.volume_x } else { icons.volume_2 }}/>
     </button>
     <button
       class="ghost icon"

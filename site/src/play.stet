@@ -8,7 +8,9 @@ import ./rules/hint { Hint, hint_for }
 import ./rules/level { Level }
 import ./rules/sky { Move }
 import ./saved
-import ./turn { Turn }
+import ./sound
+import ./tune { tune_for }
+import ./turn { Turn, duration_of }
 
 // A layer that's easing into its place, from a number of cells to the right of it.
 pub data Glide { layer: Size, from: F64, began: MonotonicTime }
@@ -114,6 +116,7 @@ fn ease_in(layer: Size, from: F64) { @glide = Glide { layer, from, began: Clock.
 // Whatever was moving, held or hinted at belonged to the sky as it used to be.
 fn cut_short() {
   play_out.stop()
+  sound.hush()
   @turn = none
   @glide = none
   @grip = none
@@ -125,6 +128,7 @@ action play_out(next: Turn) {
 
   @turn = next
   @turn_began = Clock.monotonic()
-  await sleep(Duration.from_ms((next.length() * 1000.0).to_int_clamped(0, 10_000)))
+  sound.perform(tune_for(next, @game.outcome()))
+  await sleep(duration_of(next.length()))
   @turn = none
 }

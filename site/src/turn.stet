@@ -53,3 +53,7 @@ pub fn Turn.landed_at(self, column: Size, time: F64) -> F64 {
 }
 
 fn soaked(time: F64) -> F64 { (time / soak_time).clamp(0.0, 1.0) }
+
+pub fn duration_of(seconds: F64) -> Duration {
+  Duration.from_ms((seconds * 1000.0).to_int_clamped(0, 60_000))
+}
