@@ -17,13 +17,21 @@ p { grid-area: 2 / 1; max-width: 56rem; margin: 0; color: inherit; font-size: 1.
 .ended hgroup, .hinting .note { opacity: 0; }
 
 mark {
-  padding: 0.2rem 0.7rem;
+  display: inline-block;
+  padding: 0 0.7rem;
   border-radius: 1rem;
   background: #ffd84d;
   color: var(--soil);
-  box-decoration-break: clone;
 }
 
 @media (max-width: 36rem) {
   p { min-height: 3em; font-size: 0.95rem; }
+}
+
+/* On a phone that's on its side, the level's title moves up into the top bar. */
+@media (max-height: 30rem) and (orientation: landscape) {
+  .game { grid-template-rows: auto auto minmax(11rem, 1fr) auto; }
+  .intro { min-height: 0; margin-top: -2rem; padding-bottom: 0.4rem; pointer-events: none; }
+  h2 { font-size: 1.4rem; }
+  p { font-size: 0.9rem; }
 }

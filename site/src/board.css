@@ -4,8 +4,8 @@
 #air {
   --arrow: clamp(2.1rem, 7cqw, 3.75rem);
   --tallest: calc(100cqh / (var(--layers) + 1.3));
-  --cell-width: min((100cqw - 2 * var(--arrow)) / var(--columns), var(--tallest) * 1.3, 11rem);
-  --cell-height: min(var(--tallest), var(--cell-width) * 1.25, 9rem);
+  --cell-width: min((100cqw - 2 * var(--arrow)) / var(--columns), var(--tallest) * 1.3, 13rem);
+  --cell-height: min(var(--tallest), var(--cell-width) * 1.25, 11rem);
   position: relative;
   width: calc(var(--cell-width) * var(--columns));
   height: calc(var(--cell-height) * var(--layers));

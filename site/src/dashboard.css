@@ -38,3 +38,14 @@ footer {
   .buttons { gap: 0.3rem; }
   .buttons button { padding-inline: 0.55rem; }
 }
+
+@media (max-width: 23rem) {
+  .buttons :global(svg) { display: none; }
+}
+
+@media (max-height: 30rem) and (orientation: landscape) {
+  footer { grid-template-columns: auto 1fr auto; column-gap: 0.5rem; padding-block: 0.25rem; }
+  .water { grid-area: auto; padding: 0; }
+  .beads { display: none; }
+  .score dd { font-size: 1.2rem; }
+}

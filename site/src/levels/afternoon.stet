@@ -54,7 +54,7 @@ pub const levels: List<Level> = [
   },
   Level {
     title: "High Summer",
-    note: "It is a long way down. Every drop has to build a step.",
+    note: "It's a long way down, and there are few drops to spare.",
     hour: :afternoon,
     par: 5,
     chart: """

@@ -4,7 +4,7 @@ import ../rules/level { Level }
 pub const levels: List<Level> = [
   Level {
     title: "A New Cloud",
-    note: "Cold air never turns damp. It gathers two drops and becomes a cloud, which rains from the next move on.",
+    note: "Cold air never turns damp. It gathers two drops into a new cloud, which rains from the next move on.",
     hour: :evening,
     par: 3,
     chart: """

@@ -4,7 +4,7 @@ import ../rules/level { Level }
 pub const levels: List<Level> = [
   Level {
     title: "First Drop",
-    note: "Dry air drinks any drop, but damp air lets it through. Drag the lowest layer to the right.",
+    note: "Dry air drinks the rain, but damp air lets it through. Drag the lowest layer right to water the garden.",
     hour: :morning,
     par: 1,
     chart: """
@@ -16,7 +16,7 @@ pub const levels: List<Level> = [
   },
   Level {
     title: "Virga",
-    note: "A drop that never lands isn't wasted. It leaves the air damp for the next one.",
+    note: "Each cloud lets a drop fall after every move. One that never lands leaves the air damp for the next.",
     hour: :morning,
     par: 3,
     chart: """

@@ -49,12 +49,12 @@ pub fn paint_sky(pen: Pen, layout: Layout, hour: Hour, seconds: F64) {
   fill_downward(pen, 0.0, horizon, light.sky)
   pen.fill_rect(0, 0, layout.width, horizon + 1.0)
   if hour == :evening { paint_stars(pen, layout, seconds) }
-  paint_sun(
-    pen,
-    layout.width * light.sun_across,
-    horizon * (1.0 - light.sun_height),
-    layout.scale(),
-  )
+
+  // On a narrow screen the sun would glare through the board, so there it stays on the horizon.
+  x = layout.width * light.sun_across
+  is_clear = (x - layout.width / 2.0).abs() > layout.board_width() / 2.0 + 40.0 * layout.scale()
+  y = if is_clear { horizon * (1.0 - light.sun_height) } else { horizon - 30.0 * layout.scale() }
+  paint_sun(pen, x, y, layout.scale())
 }
 
 pub fn paint_land(pen: Pen, layout: Layout, hour: Hour) {
