@@ -51,3 +51,16 @@ test "random clicks and keys don't break the page" {
   set_time_limit(2m)
   open_game().run_random_steps(80)
 }
+
+test "cold air gathers two drops, and the new cloud keeps both until the next move" {
+  tab = open_game()
+  choose(tab, "A New Cloud")
+  expect layer(tab, 2) == "dry, cold, dry, dry, dry"
+  slide(tab, "3R")
+  expect layer(tab, 2) == "dry, cold with 1 drop, dry, dry, dry"
+  slide(tab, "3R")
+  expect layer(tab, 2) == "dry, cloud of 2, dry, dry, dry"
+  slide(tab, "2R")
+  expect layer(tab, 2) == "dry, dry, cloud of 1, dry, dry"
+  expect ground(tab) == "Ground: sand, sand, watered garden, sand, sand"
+}

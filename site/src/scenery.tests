@@ -128,3 +128,27 @@ test "a drop is seen to fall down its own column before the garden gets it" {
   wait(800ms)
   expect is_pale_blue(picture.ground_color(2.0, 0.0, 12.0))
 }
+
+test "a layer glides in from where it was, and back again on Undo" {
+  picture = open_picture("Virga", 5, 3)
+  picture.tab.set_frame_rate(50)
+  wait(400ms)
+
+  // The cloud goes from column 1 to column 2, so on the way it's never beyond either of them.
+  for button in ["Slide layer 1 right", "Undo"] {
+    picture.tab.click(button)
+    wait(40ms)
+    expect [0.5, 1.5, 2.5].map(column => is_white(picture.color(column, 0.0, 0.0, -12.0)))
+      == [false, true, false]
+    wait(2s)
+  }
+}
+
+test "a rainbow comes out for a win, and not for a loss" {
+  (moves, is_won) = each(("3R", true), ("1L 1R 1L", false))
+  picture = open_picture("First Drop", 5, 3)
+  before = picture.color(0.0, 1.0, 0.0, 30.0)
+  slide(picture.tab, moves)
+  wait(2s)
+  expect (picture.color(0.0, 1.0, 0.0, 30.0) != before) == is_won
+}
