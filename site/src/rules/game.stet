@@ -1,6 +1,6 @@
 // A game is a sky and the moves that led to it. This file says when it's won or lost.
 import ./column { Column, Drop }
-import ./sky { Move, Sky }
+import ./sky { Move, Sky, has_rained }
 
 pub type Outcome = playing | watered | hay_spoiled | out_of_rain
 
@@ -13,6 +13,11 @@ pub fn Game.play(edit self, move: Move) -> List<List<Drop>>? {
   claim (result is none) == (old @outcome() != :playing or move.layer >= old @sky.layers)
   claim if result is none { identical(self, old self) } else { @moves == old @moves + [move] }
   claim @sky.water == old @sky.water
+  claim if result is some(showers) {
+    every x, before in (old @sky).slid(move).columns {
+      has_rained(before, showers[x], @sky.columns[x])
+    }
+  }
 
   if @outcome() != :playing or move.layer >= @sky.layers { return none }
   @moves.push(move)

@@ -42,7 +42,7 @@ pub fn Sky.play(edit self, move: Move) -> List<List<Drop>> {
   showers
 }
 
-spec fn has_rained(before: Column, drops: [Drop], after: Column) -> Bool {
+pub spec fn has_rained(before: Column, drops: [Drop], after: Column) -> Bool {
   is_shower(before.air, drops)
     and after.plot == before.plot
     and after.landed == before.landed + caught(drops, before.air.size)
