@@ -18,15 +18,15 @@ fn light_at(hour: Hour) -> Light {
   match hour {
     :morning => Light {
       sky: ["#39497f", "#7a6c9f", "#d6908f", "#f7b98c", "#fde3ac"],
-      sun_across: 0.1,
-      sun_height: 0.17,
+      sun_across: 0.05,
+      sun_height: 0.21,
       far_mesas: "#e5a592",
       near_mesas: "#c9857c",
       plain: ["#e9b783", "#c88553"],
     }
     :afternoon => Light {
       sky: ["#8f3b2a", "#c2613a", "#e28f4b", "#f3bb69", "#fce7a6"],
-      sun_across: 0.91,
+      sun_across: 0.945,
       sun_height: 0.66,
       far_mesas: "#e6a768",
       near_mesas: "#c97f4b",
@@ -34,8 +34,8 @@ fn light_at(hour: Hour) -> Light {
     }
     :evening => Light {
       sky: ["#14163a", "#2d2559", "#5c3672", "#ad5473", "#f4966a"],
-      sun_across: 0.9,
-      sun_height: 0.11,
+      sun_across: 0.945,
+      sun_height: 0.14,
       far_mesas: "#a85470",
       near_mesas: "#733d60",
       plain: ["#d99a78", "#935a4c"],
