@@ -63,3 +63,15 @@ test "the route leaves out the moves that have been made" {
   _ = game.play(right(1))
   expect shortest_route(game) == [right(0), right(2)]
 }
+
+// In the first sky, two routes meet with different drops left in a cloud. In the second, they meet
+// with different drops in cold air.
+test "it tells apart skies that differ only in the drops that a cell holds" {
+  (chart, fewest) = each((". 5 / . . / 2 4 / 2 3", 2), (". . . 5 / ~ ~ o . / o * 3 . / 2 2 3 _", 4))
+  var game = Game(sky_of(chart))
+  route = shortest_route(game) else panic("no route")
+  expect route.size == fewest and fewest_moves(game) == fewest
+  for move in route { expect game.play(move) is not none }
+
+  expect game.outcome() == :watered
+}
