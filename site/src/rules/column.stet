@@ -87,7 +87,7 @@ spec fn is_lowest_first(drops: [Drop]) -> Bool {
 }
 
 // A drop passes only cells that earlier drops have left no room in, and stops in one that has room.
-spec fn stops_where_dry(air: [Cell], drops: [Drop]) -> Bool {
+pub spec fn stops_where_dry(air: [Cell], drops: [Drop]) -> Bool {
   every i, drop in drops {
     every layer, cell in air {
       if drop.from < layer <= drop.to {
@@ -100,7 +100,7 @@ spec fn stops_where_dry(air: [Cell], drops: [Drop]) -> Bool {
 pub spec fn caught(drops: [Drop], layer: Int) -> Int { drops.count(drop => drop.to == layer) }
 
 // How many drops a cell can absorb in one shower. A cloud on its last drop turns to dry air first.
-spec fn room(cell: Cell) -> Int {
+pub spec fn room(cell: Cell) -> Int {
   match cell {
     :dry | :cloud(1) => 1
     :cold(gathered) => drops_to_condense - gathered

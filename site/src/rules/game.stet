@@ -1,5 +1,7 @@
 // A game is a sky and the moves that led to it. This file says when it's won or lost.
 import ./column { Column, Drop }
+import ./position { Position, position_of }
+import ./proofs/showers { follows_position }
 import ./sky { Move, Sky, has_rained }
 
 pub type Outcome = playing | watered | hay_spoiled | out_of_rain
@@ -7,6 +9,8 @@ pub type Outcome = playing | watered | hay_spoiled | out_of_rain
 pub type Game { pub readonly sky: Sky, pub readonly moves: List<Move> = [] }
 
 pub fn Game.new(take sky: Sky) -> Game { Game { sky } }
+
+pub spec fn Game.position(self) -> Position { position_of(@sky) }
 
 // Returns each column's drops, or none if the game is over or has no such layer.
 pub fn Game.play(edit self, move: Move) -> List<List<Drop>>? {
@@ -19,9 +23,14 @@ pub fn Game.play(edit self, move: Move) -> List<List<Drop>>? {
     }
   }
 
+  claim (result is not none) == (old self).position().allows(move)
+  claim @position() == (old self).position().after(move)
+
   if @outcome() != :playing or move.layer >= @sky.layers { return none }
   @moves.push(move)
-  @sky.play(move)
+  showers = @sky.play(move)
+  proof follows_position(old @sky, move, showers, @sky)
+  showers
 }
 
 // Wet hay loses the game, even in the shower that waters the last garden.
@@ -41,6 +50,8 @@ pub fn Game.outcome(self) -> Outcome {
   claim (result == :hay_spoiled) == not is_hay_dry
   claim (result == :watered) == (is_hay_dry and are_gardens_watered)
   claim (result == :playing) == (is_hay_dry and not are_gardens_watered and has_clouds)
+  claim (result == :watered) == @position().is_won()
+  claim (result == :playing) == @position().is_open()
 
   if @sky.columns.any(column => column.has_wet_hay()) { return :hay_spoiled }
   if @sky.columns.all(column => column.thirst() == 0) { return :watered }

@@ -77,7 +77,7 @@ spec fn has_taken_cell(before: Column, source: Column, layer: Int, after: Column
   }
 }
 
-spec fn upwind(x: Int, direction: Direction, width: Int) -> Int {
+pub spec fn upwind(x: Int, direction: Direction, width: Int) -> Int {
   match direction {
     :left => if x == width - 1 { 0 } else { x + 1 }
     :right => if x == 0 { width - 1 } else { x - 1 }
