@@ -48,6 +48,17 @@ pub spec fn Position.after(self, move: Move) -> Position {
   if @allows(move) { @slid(move).rained() } else { self }
 }
 
+pub spec fn Position.can_be_won_within(self, moves: Int) -> Bool {
+  decreases max(moves, 0)
+
+  if moves <= 0 { return moves == 0 and @is_won() }
+  @is_won() or any move: Move { @allows(move) and @after(move).can_be_won_within(moves - 1) }
+}
+
+pub spec fn Position.is_hopeless(self) -> Bool {
+  every moves: Size { not @can_be_won_within(moves) }
+}
+
 pub spec fn Position.slid(self, move: Move) -> Position {
   opaque
 
@@ -64,6 +75,10 @@ pub spec fn Position.slid(self, move: Move) -> Position {
   })
 
   Position { strips, layers: @layers }
+}
+
+pub spec fn Strip.thirst(self) -> Int {
+  if @plot is :garden(need) { max(need - @landed, 0) } else { 0 }
 }
 
 pub spec fn Strip.with_cell(self, layer: Int, cell: Cell) -> Strip {

@@ -1,5 +1,7 @@
 // Finds the fewest moves that win a game, for hints and to set the mark for three stars.
 import ./game { Game }
+import ./position { position_of }
+import ./proofs/water { short_is_hopeless, spare_water }
 import ./sky { Direction, Move, Sky }
 
 // Returns none if the game can't be won from here. The search is breadth first. It ends because
@@ -38,10 +40,14 @@ pub fn all_moves(sky: Sky) -> List<Move> {
 
 // Damp air never gives its water back, so only the rest can still reach a garden.
 fn has_enough_water(sky: Sky) -> Bool {
+  claim result or position_of(sky).is_hopeless()
+
   spare = sky.columns.sum(column => {
     column.air.sum(cell => if cell == :damp { 0 } else { cell.water() }) - column.thirst()
   })
 
+  prove spare == spare_water(position_of(sky))
+  proof if spare < 0 { short_is_hopeless(position_of(sky)) }
   spare >= 0
 }
 
