@@ -5,7 +5,7 @@ import ./column { Column, Plot, after_shower, room }
 import ./sky { Move, Sky, upwind }
 
 // A column and a sky, with no limits on their numbers.
-pub spec data Strip { air: List<Cell>, plot: Plot, landed: Int }
+pub spec data Strip { air: List<Cell>, plot: Plot, landed: Int } where landed >= 0
 
 pub spec type Position { pub readonly strips: List<Strip>, pub readonly layers: Int }
   claim every strip in @strips { strip.air.size == @layers }

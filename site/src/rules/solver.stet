@@ -1,6 +1,8 @@
 // Finds the fewest moves that win a game, for hints and to set the mark for three stars.
+import ./cell { Cell }
 import ./game { Game }
 import ./position { position_of }
+import ./proofs/marks { marks_of, marks_of_strips, same_marks_win_alike }
 import ./proofs/water { short_is_hopeless, spare_water }
 import ./sky { Direction, Move, Sky }
 
@@ -10,7 +12,7 @@ pub fn shortest_route(start: Game) -> List<Move>? {
   if start.outcome() == :watered { return [] }
 
   moves = all_moves(start.sky)
-  var seen = Set<Text>(), queue = Deque<Game>()
+  var seen = Set<List<Int>>(), queue = Deque<Game>()
   queue.push_back(start)
   while queue.pop_front() is some(reached) {
     for move in moves {
@@ -51,20 +53,39 @@ fn has_enough_water(sky: Sky) -> Bool {
   spare >= 0
 }
 
-// Two skies from one game have the same fingerprint if the same moves win them.
-fn fingerprint(sky: Sky) -> Text {
-  var marks = ""
-  for column in sky.columns {
-    marks.add("{column.thirst()}")
-    for cell in column.air {
-      marks.add(match cell {
-        :dry => "."
-        :damp => "~"
-        :cold(gathered) => "o{gathered}"
-        :cloud(drops) => "c{drops}"
-      })
+// Leaves out what can't matter to a win, such as puddles, so that more routes meet.
+fn fingerprint(sky: Sky) -> List<Int> {
+  claim result == marks_of(position_of(sky))
+
+  var marks: List<Int> = [sky.layers]
+  for x, column in sky.columns {
+    invariant marks == [sky.layers] + marks_of_strips(position_of(sky).strips[..x])
+
+    marks.push(if column.plot == :hay { -1 - column.landed } else { column.thirst() })
+    spec before = marks
+    for y, cell in column.air {
+      invariant marks == before + column.air[..y].map(done => mark_of(done))
+
+      marks.push(mark_of(cell))
     }
   }
 
   marks
+}
+
+pub fn mark_of(cell: Cell) -> Int {
+  match cell {
+    :dry => 0
+    :damp => 1
+    :cold(gathered) => -1 - gathered
+    :cloud(drops) => 1 + drops
+  }
+}
+
+// So the search loses nothing when it skips a sky whose fingerprint it has seen.
+pub proof fn fingerprints_tell_skies_apart(one: Sky, other: Sky, moves: Size) {
+  require fingerprint(one) == fingerprint(other)
+  claim position_of(one).can_be_won_within(moves) == position_of(other).can_be_won_within(moves)
+
+  same_marks_win_alike(position_of(one), position_of(other), moves)
 }
