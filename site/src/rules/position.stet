@@ -48,6 +48,14 @@ pub spec fn Position.after(self, move: Move) -> Position {
   if @allows(move) { @slid(move).rained() } else { self }
 }
 
+pub spec fn Position.after_all(self, moves: [Move]) -> Position {
+  decreases moves.size
+  claim result.layers == @layers
+
+  last = moves.last() else return self
+  @after_all(moves[..moves.size - 1]).after(last)
+}
+
 pub spec fn Position.can_be_won_within(self, moves: Int) -> Bool {
   decreases max(moves, 0)
 
@@ -57,6 +65,11 @@ pub spec fn Position.can_be_won_within(self, moves: Int) -> Bool {
 
 pub spec fn Position.is_hopeless(self) -> Bool {
   every moves: Size { not @can_be_won_within(moves) }
+}
+
+// Whether it can be won in this many moves, and in no fewer.
+pub spec fn Position.takes(self, moves: Int) -> Bool {
+  @can_be_won_within(moves) and not @can_be_won_within(moves - 1)
 }
 
 pub spec fn Position.slid(self, move: Move) -> Position {

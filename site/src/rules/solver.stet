@@ -3,35 +3,77 @@ import ./cell { Cell }
 import ./game { Game }
 import ./position { position_of }
 import ./proofs/marks { marks_of, marks_of_strips, same_marks_win_alike }
+import ./proofs/routes { lost_is_hopeless }
+import ./proofs/search {
+  are_reached, covers_key, covers_more, covers_moves, goes_deeper, is_shortest, leads, moves_on,
+}
 import ./proofs/water { short_is_hopeless, spare_water }
 import ./sky { Direction, Move, Sky }
 
 // Returns none if the game can't be won from here. The search is breadth first. It ends because
 // every move brings some water lower, and nothing ever lifts any.
 pub fn shortest_route(start: Game) -> List<Move>? {
+  claim (result is none) == start.position().is_hopeless()
+  claim if result is some(route) {
+    start.position().after_all(route).is_won() and start.position().takes(route.size)
+  }
+
   if start.outcome() == :watered { return [] }
 
   moves = all_moves(start.sky)
-  var seen = Set<List<Int>>(), queue = Deque<Game>()
-  queue.push_back(start)
-  while queue.pop_front() is some(reached) {
-    for move in moves {
-      var game = copy reached
-      if game.play(move) is none { break }
-      match game.outcome() {
-        :watered => return game.moves[start.moves.size..]
-        :playing if has_enough_water(game.sky) and seen.add(fingerprint(game.sky)) => {
-          queue.push_back(game)
+  var seen = Set<List<Int>>(), frontier: List<Game> = [start]
+  spec var depth = 0
+  while not frontier.is_empty() {
+    invariant depth >= 0 and are_reached(start, frontier, depth)
+    invariant leads(frontier, start.position(), depth)
+    invariant every key in seen { covers_key(frontier, [], key) }
+
+    var next = List<Game>()
+    for done, reached in frontier {
+      invariant are_reached(start, next, depth + 1)
+      invariant every key in seen { covers_key(frontier, next, key) }
+      invariant every game in frontier[..done] {
+        covers_moves(frontier, next, game.position(), moves)
+      }
+
+      for tried, move in moves {
+        invariant are_reached(start, next, depth + 1)
+        invariant every key in seen { covers_key(frontier, next, key) }
+        invariant every game in frontier[..done] {
+          covers_moves(frontier, next, game.position(), moves)
         }
-        else => continue
+
+        invariant covers_moves(frontier, next, reached.position(), moves[..tried])
+
+        var game = copy reached
+        if game.play(move) is none { continue }
+        proof goes_deeper(start, reached, move, game, depth)
+        proof lost_is_hopeless(game.position())
+        match game.outcome() {
+          :watered => {
+            proof is_shortest(start, frontier, game, depth)
+            return game.moves[start.moves.size..]
+          }
+          :playing if has_enough_water(game.sky) and seen.add(fingerprint(game.sky)) => {
+            proof covers_more(frontier, next, game)
+            next.push(game)
+          }
+          else => continue
+        }
       }
     }
+
+    proof moves_on(start, frontier, next, moves, depth)
+    frontier = next
+    spec depth += 1
   }
 
   none
 }
 
 pub fn all_moves(sky: Sky) -> List<Move> {
+  claim every move: Move { result.has(move) == (move.layer < sky.layers) }
+
   var moves = List<Move>()
   for layer in 0..sky.layers {
     for direction in Direction.all { moves.push(Move { layer, direction }) }
