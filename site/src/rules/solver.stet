@@ -7,13 +7,14 @@ import ./proofs/routes { lost_is_hopeless }
 import ./proofs/search {
   are_reached, covers_key, covers_more, covers_moves, goes_deeper, is_shortest, leads, moves_on,
 }
-import ./proofs/water { short_is_hopeless, spare_water }
+import ./proofs/water { height_of_water, short_is_hopeless, spare_water }
 import ./sky { Direction, Move, Sky }
 
 // Returns none if the game can't be won from here. The search is breadth first. It ends because
 // every move brings some water lower, and nothing ever lifts any.
 pub fn shortest_route(start: Game) -> List<Move>? {
   claim (result is none) == start.position().is_hopeless()
+  claim terminates
   claim if result is some(route) {
     start.position().after_all(route).is_won() and start.position().takes(route.size)
   }
@@ -27,6 +28,7 @@ pub fn shortest_route(start: Game) -> List<Move>? {
     invariant depth >= 0 and are_reached(start, frontier, depth)
     invariant leads(frontier, start.position(), depth)
     invariant every key in seen { covers_key(frontier, [], key) }
+    decreases height_of_water(start.position()) + 1 - depth
 
     var next = List<Game>()
     for done, reached in frontier {

@@ -5,11 +5,13 @@ import ../position { Position }
 import ../sky { Move }
 import ./marks { marks_of, same_marks_win_alike }
 import ./routes { counts_every_route, more_is_enough }
+import ./water { height_of_water, water_sinks }
 
 spec fn is_reached(start: Game, game: Game, depth: Int) -> Bool {
   depth >= 0
     and game.moves.size == start.moves.size + depth
     and game.position() == start.position().after_all(game.moves[start.moves.size..])
+    and height_of_water(game.position()) + depth <= height_of_water(start.position())
 }
 
 // Each of these games is `depth` moves from the start, and hasn't been won.
@@ -55,10 +57,11 @@ pub spec fn covers_moves(
 }
 
 pub proof fn goes_deeper(start: Game, reached: Game, move: Move, game: Game, depth: Int) {
-  require is_reached(start, reached, depth)
+  require is_reached(start, reached, depth) and reached.position().allows(move)
   require game.moves == reached.moves + [move] and game.position() == reached.position().after(move)
   claim is_reached(start, game, depth + 1)
 
+  water_sinks(reached.position(), move)
   prove game.moves[start.moves.size..][..depth] == reached.moves[start.moves.size..]
 }
 

@@ -1,4 +1,4 @@
-// Why the solver may give up on a sky that has too little water left.
+// Why the solver may give up on a sky that has too little water left, and why every game ends.
 import ../cell { Cell }
 import ../position { Position, Strip, reaching }
 import ../sky { Direction, Move, upwind }
@@ -44,7 +44,7 @@ proof fn never_gains(position: Position, move: Move) {
 
   if position.allows(move) {
     slid = position.slid(move)
-    slide_keeps(position, move)
+    slide_keeps(position, move, strip => spare_in(strip), cell => loose(cell))
     prove every strip in slid.strips { spare_in(strip.rained()) <= spare_in(strip) } by {
       rain_spends(strip, strip.air.size)
     }
@@ -63,26 +63,128 @@ proof fn rain_spends(strip: Strip, layer: Int) {
   if layer > 0 { rain_spends(strip, layer - 1) }
 }
 
-proof fn slide_keeps(position: Position, move: Move) {
+// A slide keeps any total that counts a layer's cells alike in every strip.
+proof fn slide_keeps(
+  position: Position,
+  move: Move,
+  total: fn(Strip) -> Int,
+  share: fn(Cell) -> Int,
+) {
   require move.layer < position.layers
-  claim spare_water(position.slid(move)) == spare_water(position)
+  require every strip in position.strips {
+    every cell: Cell {
+      total(strip.with_cell(move.layer, cell))
+        == total(strip) - share(strip.air[move.layer]) + share(cell)
+    }
+  }
 
-  if position.strips.size > 0 { slide_shifts(position, move, position.strips.size) }
+  claim position.slid(move).strips.sum(total) == position.strips.sum(total)
+
+  // The first few strips gain the cell that comes in at one side, and lose the one that leaves by
+  // the other.
+  width = position.strips.size
+  prove every count in 1..width + 1 {
+    enters = if move.direction == :left { upwind(count - 1, :left, width) } else { width - 1 }
+    leaves = if move.direction == :left { 0 } else { count - 1 }
+    position.slid(move).strips[..count].sum(total) + share(position.strips[leaves].air[move.layer])
+      == position.strips[..count].sum(total) + share(position.strips[enters].air[move.layer])
+  }
 }
 
-// The first few strips gain the cell that comes in at one side, and lose the one that leaves by the
-// other.
-proof fn slide_shifts(position: Position, move: Move, count: Int) {
-  require move.layer < position.layers and 1 <= count <= position.strips.size
+// Counts each drop that could still fall once for every layer that it has yet to leave.
+pub spec fn height_of_water(position: Position) -> Int {
+  opaque
+
+  claim result >= 0
+
+  height_above(position, position.layers)
+}
+
+spec fn height_above(position: Position, layer: Int) -> Int {
+  require layer <= position.layers
+  decreases max(layer, 0)
+  claim result >= 0
+
+  if layer <= 0 {
+    0
+  } else {
+    height_above(position, layer - 1) + water_above(position, layer)
+  }
+}
+
+spec fn water_above(position: Position, layer: Int) -> Int {
+  require 0 <= layer <= position.layers
+  claim result >= 0
+
+  position.strips.sum(strip => loose_above(strip, layer))
+}
+
+spec fn loose_above(strip: Strip, layer: Int) -> Int {
+  claim result >= 0
+
+  strip.air[..layer.clamp(0, strip.air.size)].sum(cell => loose(cell))
+}
+
+pub proof fn water_sinks(position: Position, move: Move) {
+  require position.allows(move)
+  claim height_of_water(position.after(move)) < height_of_water(position)
+
+  sinks_above(position, move, position.layers)
+}
+
+proof fn sinks_above(position: Position, move: Move, layer: Int) {
+  require position.allows(move) and 0 <= layer <= position.layers
+  decreases layer
+
+  has_cloud = any strip in position.strips {
+    any y in 0..layer { strip.air[y] is :cloud(_) }
+  }
+
+  claim height_above(position.after(move), layer) + (if has_cloud { 1 } else { 0 })
+    <= height_above(position, layer)
+
+  if layer > 0 {
+    sinks_above(position, move, layer - 1)
+    slid = position.slid(move)
+    slide_keeps_above(position, move, layer)
+    if position.strips.find_where(strip => strip.air[layer - 1] is :cloud(_)) is some(x) {
+      prove slid.strips[
+        if move.layer == layer - 1 {
+          upwind(x, if move.direction == :left { :right } else { :left }, slid.strips.size)
+        } else {
+          x
+        }
+      ].air[layer - 1] is :cloud(_)
+    }
+
+    rain_lowers(slid, layer, slid.strips.size)
+    prove position.after(move) == slid.rained()
+  }
+}
+
+proof fn slide_keeps_above(position: Position, move: Move, layer: Int) {
+  require move.layer < position.layers and 0 <= layer <= position.layers
+  claim water_above(position.slid(move), layer) == water_above(position, layer)
+
+  slide_keeps(
+    position,
+    move,
+    strip => loose_above(strip, layer),
+    cell => if move.layer < layer { loose(cell) } else { 0 },
+  )
+}
+
+proof fn rain_lowers(position: Position, layer: Int, count: Int) {
+  require 1 <= layer <= position.layers and 0 <= count <= position.strips.size
   decreases count
 
-  width = position.strips.size
-  enters = if move.direction == :left { upwind(count - 1, :left, width) } else { width - 1 }
-  leaves = if move.direction == :left { 0 } else { count - 1 }
-  claim position.slid(move).strips[..count].sum(strip => spare_in(strip))
-    == position.strips[..count].sum(strip => spare_in(strip))
-      + loose(position.strips[enters].air[move.layer])
-      - loose(position.strips[leaves].air[move.layer])
+  has_cloud = any x in 0..count { position.strips[x].air[layer - 1] is :cloud(_) }
+  claim position.rained().strips[..count].sum(strip => loose_above(strip, layer))
+      + (if has_cloud { 1 } else { 0 })
+    <= position.strips[..count].sum(strip => loose_above(strip, layer))
 
-  if count > 1 { slide_shifts(position, move, count - 1) }
+  if count > 0 {
+    rain_lowers(position, layer, count - 1)
+    rain_spends(position.strips[count - 1], layer)
+  }
 }
