@@ -33,6 +33,20 @@ pub fn Game.play(edit self, move: Move) -> List<List<Drop>>? {
   showers
 }
 
+// The game that these further moves lead to. Any that are refused are left out.
+pub fn Game.after_all(self, moves: [Move]) -> Game {
+  claim result.position() == @position().after_all(moves)
+
+  var game = copy self
+  for done, move in moves {
+    invariant game.position() == @position().after_all(moves[..done])
+
+    _ = game.play(move)
+  }
+
+  game
+}
+
 // Wet hay loses the game, even in the shower that waters the last garden.
 pub fn Game.outcome(self) -> Outcome {
   spec is_hay_dry = every column in @sky.columns {

@@ -17,3 +17,14 @@ test "with no win left, it says how far back the last chance was" {
 }
 
 test "there's no hint for a game that's won" { expect hint_for(start(), [right(2)]) is none }
+
+test "there's no hint for a level that could never be won" {
+  hopeless = Game(sky_of("2 . / . . / . . / 1 _"))
+  expect hint_for(hopeless, []) is none and hint_for(hopeless, [left(0)]) is none
+}
+
+test "after wet hay, it goes back to where the hay can be kept dry" {
+  game = Game(sky_of(". 3 . / 1 _ H"))
+  expect hint_for(game, [right(0)]) == :go_back(1)
+  expect hint_for(game, []) == :slide(left(0), 1)
+}

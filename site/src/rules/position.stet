@@ -64,7 +64,7 @@ pub spec fn Position.can_be_won_within(self, moves: Int) -> Bool {
 }
 
 pub spec fn Position.is_hopeless(self) -> Bool {
-  every moves: Size { not @can_be_won_within(moves) }
+  every moves: Int { not @can_be_won_within(moves) }
 }
 
 // Whether it can be won in this many moves, and in no fewer.

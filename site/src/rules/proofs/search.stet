@@ -27,14 +27,14 @@ spec fn any_wins(games: [Game], moves: Int) -> Bool {
 
 // Whatever wins the start, one of these games wins `depth` moves sooner.
 pub spec fn leads(games: [Game], start: Position, depth: Int) -> Bool {
-  every moves: Size {
+  every moves: Int {
     if start.can_be_won_within(moves) { any_wins(games, moves - depth) }
   }
 }
 
 // The search needn't keep this position, since a game that it has kept wins at least as soon.
 spec fn covers(frontier: [Game], next: [Game], position: Position) -> Bool {
-  every moves: Size {
+  every moves: Int {
     if position.can_be_won_within(moves) { any_wins(frontier, moves) or any_wins(next, moves) }
   }
 }
@@ -84,7 +84,7 @@ pub proof fn covers_more(frontier: [Game], next: [Game], game: Game) {
   }
 
   prove (next + [game])[next.size] == game
-  prove every moves: Size {
+  prove every moves: Int {
     any_wins(next + [game], moves)
       == (any_wins(next, moves) or game.position().can_be_won_within(moves))
   }
@@ -92,7 +92,7 @@ pub proof fn covers_more(frontier: [Game], next: [Game], game: Game) {
   prove every position: Position {
     if marks_of(position) == marks_of(game.position()) { covers(frontier, next + [game], position) }
   } by {
-    prove every moves: Size {
+    prove every moves: Int {
       position.can_be_won_within(moves) == game.position().can_be_won_within(moves)
     } by {
       same_marks_win_alike(position, game.position(), moves)
@@ -110,7 +110,7 @@ pub proof fn moves_on(start: Game, frontier: [Game], next: [Game], moves: [Move]
     if covers(frontier, next, position) { covers(next, [], position) }
   }
 
-  prove every count: Size {
+  prove every count: Int {
     if any_wins(frontier, count) { any_wins(next, count - 1) and any_wins(next, count) }
   } by {
     next_is_closer(frontier, next, moves, count)
@@ -128,9 +128,9 @@ spec fn is_spent(frontier: [Game], next: [Game], moves: [Move]) -> Bool {
   }
 }
 
-proof fn next_is_closer(frontier: [Game], next: [Game], moves: [Move], count: Size) {
+proof fn next_is_closer(frontier: [Game], next: [Game], moves: [Move], count: Int) {
   require is_spent(frontier, next, moves)
-  decreases count
+  decreases max(count, 0)
   claim if any_wins(frontier, count) { any_wins(next, count - 1) }
 
   if count > 0 {

@@ -20,14 +20,14 @@ pub proof fn short_is_hopeless(position: Position) {
   require spare_water(position) < 0
   claim position.is_hopeless()
 
-  prove every moves: Size { not position.can_be_won_within(moves) } by {
+  prove every moves: Int { not position.can_be_won_within(moves) } by {
     stays_short(position, moves)
   }
 }
 
 proof fn stays_short(position: Position, moves: Int) {
-  require spare_water(position) < 0 and moves >= 0
-  decreases moves
+  require spare_water(position) < 0
+  decreases max(moves, 0)
   claim not position.can_be_won_within(moves)
 
   if position.is_won() { sum_le(position.strips, _ => 0, strip => spare_in(strip)) }
