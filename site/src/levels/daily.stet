@@ -11,6 +11,8 @@ const fewest_moves = 5
 
 // About one sky in four is good enough, so this doesn't take long.
 pub fn daily_level(date: Date) -> Level {
+  claim result.has_true_par() and result.par >= 5
+
   var rng = random.new(date.day_number())
   loop {
     level = Level {

@@ -1,6 +1,7 @@
 // A puzzle to play, and the stars that a win earns.
 import ./chart { read_sky }
 import ./game { Game }
+import ./position { position_of }
 
 pub table Hour | title: Str {
   morning      | "Morning"
@@ -13,9 +14,19 @@ pub table Hour | title: Str {
 pub data Level { title: Text, note: Text, hour: Hour, par: Size, chart: Text }
 
 pub fn Level.start(self) -> Game {
+  claim read_sky(@chart) == result.sky and result.moves.is_empty()
+
   Game(read_sky(@chart) else panic("a level's chart can't be read"))
 }
 
+// Whether the level can be won in its par, and in no fewer moves.
+pub spec fn Level.has_true_par(self) -> Bool {
+  read_sky(@chart) is some(sky) and position_of(sky).takes(@par)
+}
+
 pub fn Level.stars_for(self, moves: Int) -> Int {
+  claim 1 <= result <= 3
+  claim (result == 3) == (moves <= @par) and (result == 2) == (moves == @par + 1)
+
   if moves <= @par { 3 } else if moves == @par + 1 { 2 } else { 1 }
 }
