@@ -72,6 +72,7 @@ for screen readers, but hasn't been tried with one.
 | paint/, scenery.stet | The drawings, and the canvas that they're painted on |
 | app.stet and the other views | The controls and dialogs, each beside its style sheet |
 
-The page uses Stet's look, icons, dialog, tooltips, shortcuts and undo. It leaves extra/gestures,
+The page uses Stet's look, icons, dialog, tooltips and shortcuts. It leaves extra/gestures,
 which pans and zooms a whole picture, since a drag here belongs to one layer and one finger. It
-leaves toasts too, since a result or a hint has to stay until the sky changes.
+leaves toasts too, since a result or a hint has to stay until the sky changes. And it leaves
+extra/undo, whose history no claim can read, so Undo plays the earlier moves again.

@@ -1,11 +1,10 @@
 // The game that's being played, and what's moving on the screen because of it.
-import extra/undo
 import ./grip { Grip }
 import ./levels/campaign
 import ./rules/column { Drop }
 import ./rules/game { Game, Outcome }
-import ./rules/hint { Hint, hint_for }
 import ./rules/level { Level }
+import ./rules/session { Session }
 import ./rules/sky { Move }
 import ./saved
 import ./sound
@@ -15,10 +14,10 @@ import ./turn { Turn, duration_of }
 // A layer that's easing into its place, from a number of cells to the right of it.
 pub data Glide { layer: Size, from: F64, began: MonotonicTime }
 
-pub var level = campaign.first_unwon(saved.scores)
-pub var game = @level.start()
-var history = undo.History<Game>.new()
-pub var hint: Hint? = none
+var session = Session(campaign.first_unwon(saved.scores))
+pub live level = @session.level
+pub live game = @session.game
+pub live hint = @session.hint
 
 // The layer that the arrow keys slide. There's none until one of them has been pressed.
 pub var chosen_layer: Size? = none
@@ -45,8 +44,7 @@ fn showers_after(take trial: Game, move: Move?) -> List<List<Drop>> {
 // `shift` is how far the layer has already been dragged.
 pub fn slide(move: Move, shift: F64 = 0.0) {
   before = @game
-  showers = @game.play(move) else return
-  @history.record(before)
+  showers = @session.play(move) else return
   if @game.outcome() == :watered { saved.record_win(@level.title, @game.moves.size) }
   cut_short()
   ease_in(move.layer, shift - F64(move.direction.step))
@@ -54,22 +52,20 @@ pub fn slide(move: Move, shift: F64 = 0.0) {
 }
 
 pub fn take_back() {
-  move = @game.moves.last() else return
-  @history.undo(edit @game)
+  move = @session.undo() else return
   cut_short()
   ease_in(move.layer, F64(move.direction.step))
 }
 
 pub fn start_over() {
-  @game = @level.start()
-  @history.clear()
+  @session.restart()
   cut_short()
 }
 
 pub fn open(next: Level) {
-  @level = next
+  @session = Session(next)
   @chosen_layer = none
-  start_over()
+  cut_short()
 }
 
 // The choice starts at the top layer, and stops at either end.
@@ -78,9 +74,7 @@ pub fn choose_layer(step: Int) {
   @chosen_layer = layer.clamp(0, @game.sky.layers - 1)
 }
 
-pub fn ask_for_hint() {
-  if not @is_over { @hint = hint_for(@level.start(), @game.moves) }
-}
+pub fn ask_for_hint() { @session.ask_for_hint() }
 
 // Only one layer can be held at a time, so a second finger is ignored.
 pub fn grab(layer: Size, pointer: Int, x: F64) {
@@ -113,14 +107,13 @@ task put_back_on_blur {
 
 fn ease_in(layer: Size, from: F64) { @glide = Glide { layer, from, began: Clock.monotonic() } }
 
-// Whatever was moving, held or hinted at belonged to the sky as it used to be.
+// Whatever was moving or held belonged to the sky as it used to be.
 fn cut_short() {
   play_out.stop()
   sound.hush()
   @turn = none
   @glide = none
   @grip = none
-  @hint = none
 }
 
 action play_out(next: Turn) {

@@ -56,6 +56,14 @@ pub spec fn Position.after_all(self, moves: [Move]) -> Position {
   @after_all(moves[..moves.size - 1]).after(last)
 }
 
+pub spec fn Position.allows_all(self, moves: [Move]) -> Bool {
+  decreases moves.size
+
+  last = moves.last() else return true
+  earlier = moves[..moves.size - 1]
+  @allows_all(earlier) and @after_all(earlier).allows(last)
+}
+
 pub spec fn Position.can_be_won_within(self, moves: Int) -> Bool {
   decreases max(moves, 0)
 

@@ -1,0 +1,78 @@
+// The level that's open, the game in hand and the hint that's showing. They're one value, so that
+// no handler can change one of them and leave the others behind.
+import ./chart { read_sky }
+import ./column { Drop }
+import ./game { Game }
+import ./hint { Hint, hint_for }
+import ./level { Level }
+import ./sky { Move, has_rained }
+
+pub type Session {
+  pub readonly level: Level,
+  pub readonly game: Game,
+  pub readonly hint: Hint? = none,
+  start: Game,
+}
+  // The game in hand is its level's start with its moves played, and none of them was refused.
+  claim read_sky(@level.chart) == @start.sky and @start.moves.is_empty()
+  claim @game.position() == @start.position().after_all(@game.moves)
+  claim @start.position().allows_all(@game.moves)
+  // A hint is never out of date.
+  claim if @hint is some(hint) { hint.is_true(@start.position(), @game.moves) }
+
+pub fn Session.new(take level: Level) -> Session {
+  claim result.level == level and result.game.moves.is_empty() and result.hint is none
+
+  start = level.start()
+  Session { level, game: start, start }
+}
+
+// Returns each column's drops, or none if the move is refused.
+pub fn Session.play(edit self, move: Move) -> List<List<Drop>>? {
+  claim @level == old @level
+  claim (result is not none) == (old @game).position().allows(move)
+  claim if result is some(showers) {
+    every x, before in (old @game.sky).slid(move).columns {
+      has_rained(before, showers[x], @game.sky.columns[x])
+    }
+  }
+
+  claim if result is none {
+    identical(self, old self)
+  } else {
+    @game.moves == old @game.moves + [move] and @hint is none
+  }
+
+  showers = try @game.play(move)
+  @hint = none
+  showers
+}
+
+// Returns the move that was taken back, or none if there wasn't one.
+pub fn Session.undo(edit self) -> Move? {
+  claim @level == old @level and result == (old @game.moves).last()
+  claim if result is some(move) {
+    @game.moves + [move] == old @game.moves and @hint is none
+  } else {
+    identical(self, old self)
+  }
+
+  move = try @game.moves.last()
+  @game = @start.after_all(@game.moves[..@game.moves.size - 1])
+  @hint = none
+  move
+}
+
+pub fn Session.restart(edit self) {
+  claim @level == old @level and @game.moves.is_empty() and @hint is none
+
+  @game = @start
+  @hint = none
+}
+
+pub fn Session.ask_for_hint(edit self) {
+  claim @level == old @level and @game == old @game
+  claim if @game.position().is_open() and not @start.position().is_hopeless() { @hint is not none }
+
+  if @game.outcome() == :playing { @hint = hint_for(@start, @game.moves) }
+}

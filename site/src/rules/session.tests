@@ -1,0 +1,57 @@
+import ./helpers { left, right }
+import ./sky { Direction }
+
+fn level_of(rows: Str) -> Level {
+  Level { title: rows, note: "", hour: :morning, par: 1, chart: rows.replace("/", "\n") }
+}
+
+// The first has hay and cold air, and the second has one layer fewer.
+const charts: List<Text> = [". 4 . / o . ~ / . ~ . / 1 H _", "3 . / . ~ / _ 2"]
+
+type Layer = Size where it <= 3
+type Step = slide(Layer, Direction) | undo | restart | hint | open(is_second: Bool)
+
+// The model keeps a copy of each earlier game, where a session plays its moves again.
+test "a session agrees with a plain stack of games" (steps: List<Step>) {
+  var session = Session(level_of(charts[0]))
+  var games: List<Game> = [session.level.start()], has_asked = false
+  for step in steps {
+    var game = copy games[games.size - 1]
+    before = copy games
+    match step {
+      :slide(layer, direction) => {
+        showers = game.play(Move { layer, direction })
+        expect session.play(Move { layer, direction }) == showers
+        if showers is not none { games.push(game) }
+      }
+      :undo => {
+        expect session.undo() == game.moves.last()
+        if games.size > 1 { _ = games.pop() }
+      }
+      :restart => {
+        session.restart()
+        games.truncate(1)
+      }
+      :hint => {
+        session.ask_for_hint()
+        has_asked = game.outcome() == :playing
+      }
+      :open(is_second) => {
+        level = level_of(charts[if is_second { 1 } else { 0 }])
+        session = Session(level)
+        games = [level.start()]
+      }
+    }
+
+    if games != before or step is :restart | :open(_) { has_asked = false }
+    expect session.game == games[games.size - 1]
+    expect (session.hint is not none) == has_asked
+  }
+}
+
+test "a hint outlasts a refused move, and goes with a real one" {
+  var session = Session(level_of(charts[1]))
+  session.ask_for_hint()
+  expect session.play(left(2)) is none and session.undo() is none and session.hint is not none
+  expect session.play(right(0)) is not none and session.hint is none
+}
