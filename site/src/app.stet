@@ -5,8 +5,18 @@ import ./ending { Ending }
 import ./keys
 import ./menu { Menu }
 import ./play
+import ./rules/scores { Scores }
+import ./rules/session { Session }
+import ./saved
 import ./scenery { Scenery }
 import ./words { describe_hint }
+
+// Whatever handlers are added, only `play.slide` makes a move or saves a score. `record_win` has it
+// prove that the game was won.
+claim never uses Session.play except [play.slide]
+claim never uses saved.record_win except [play.slide]
+claim never uses Scores.record except [saved.record_win]
+claim never uses Storage.set except [saved.record_win, saved.toggle_sound]
 
 view Page() {
   <main class="game dark" on.keydown={keys.press(event)}>

@@ -45,7 +45,7 @@ fn showers_after(take trial: Game, move: Move?) -> List<List<Drop>> {
 pub fn slide(move: Move, shift: F64 = 0.0) {
   before = @game
   showers = @session.play(move) else return
-  if @game.outcome() == :watered { saved.record_win(@level.title, @game.moves.size) }
+  if @game.outcome() == :watered { saved.record_win(@session) }
   cut_short()
   ease_in(move.layer, shift - F64(move.direction.step))
   play_out(Turn { slid: before.sky.slid(move), showers })

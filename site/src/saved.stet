@@ -1,13 +1,18 @@
 // What the browser keeps between visits.
 import storage
 import ./rules/scores { Scores }
+import ./rules/session { Session }
 
-live saved_scores = storage.slot("scores", Scores {})
+live saved_scores = storage.slot("scores", Scores())
 live saved_muting = storage.slot("muted", false)
 
 pub live scores = @saved_scores.value
 pub live is_muted = @saved_muting.value
 
-pub fn record_win(title: Str, moves: Int) { @saved_scores.change(it => it.record(title, moves)) }
+pub fn record_win(session: Session) {
+  proved require session.game.position().is_won()
+
+  @saved_scores.change(it => it.record(session))
+}
 
 pub fn toggle_sound() { @saved_muting.set(not @is_muted) }

@@ -1,15 +1,33 @@
 // The fewest moves in which the player has won each level, by its title.
 import json { Json }
 import ./level { Level }
+import ./session { Session }
 
-pub data Scores { best: Map<Text, Int> = Map() }
-Scores is Json
+// No other file can write a score, so each one comes by way of `record`.
+pub type Scores { pub readonly best: Map<Text, Int> = Map() }
+pub Scores is Json
 
-pub fn Scores.record(edit self, title: Str, moves: Int) {
-  claim @best.get(title) == min(moves, (old @best).get(title) else moves)
+pub fn Scores.new() -> Scores {
+  claim result.best.is_empty()
+
+  Scores {}
+}
+
+// Keeps the session's count of moves for its level, if it has been won and that's the best so far.
+pub fn Scores.record(edit self, session: Session) {
+  spec title = session.level.title
+  spec moves = session.game.moves.size
+  claim if session.game.position().is_won() {
+    @best.get(title) == min(moves, (old @best).get(title) else moves)
+  } else {
+    identical(self, old self)
+  }
+
   claim every other: Text { other == title or @best.get(other) == (old @best).get(other) }
 
-  @best[title] = min(moves, @best.get(title) else moves)
+  if session.game.outcome() != :watered { return }
+  count = session.game.moves.size
+  @best[session.level.title] = min(count, @best.get(session.level.title) else count)
 }
 
 // A level that hasn't been won has no stars.
