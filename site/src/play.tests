@@ -1,0 +1,135 @@
+import json
+import random { Rng }
+import test_tabs { BrowserTab, css }
+import ./helpers { ground, hold, open_game }
+import ./rules/scores { Scores }
+import ./rules/sky { Direction }
+import ./words { describe_ground, describe_layer }
+
+with test_tabs
+
+// The first three levels have three layers each.
+type Index = Size where it < 3
+
+type Step =
+  | click(Index, Direction)
+  | drag(Index, Direction)
+  | grab(Index)
+  | undo
+  | restart
+  | choose(Index)
+  | toggle_sound
+  | reload
+
+// What the page should hold, with a copy of each game that Undo can go back to.
+data Model { level: Level, games: List<Game>, best: Map<Text, Int> = Map() }
+
+fn Model.game(self) -> Game { @games[@games.size - 1] }
+
+fn Model.open(edit self, index: Size) {
+  @level = campaign.levels[index]
+  @games = [@level.start()]
+}
+
+fn Model.follow(edit self, step: Step) {
+  match step {
+    :click(layer, direction) | :drag(layer, direction) => {
+      var next = @game()
+      if next.play(Move { layer, direction }) is none { return }
+      if next.outcome() == :watered {
+        @best[@level.title] = min(next.moves.size, @best.get(@level.title) else Int.max_value())
+      }
+
+      @games.push(next)
+    }
+    :undo => @games.truncate(max(@games.size - 1, 1))
+    :restart => @games.truncate(1)
+    :choose(index) => @open(index)
+    :reload => @open(campaign.levels.find_where(it => not @best.has(it.title)) else 0)
+    :grab(_) | :toggle_sound => {}
+  }
+}
+
+fn perform(tab: BrowserTab, step: Step) {
+  match step {
+    :click(layer, direction) => {
+      arrow = "Slide layer {layer + 1} {direction.name}"
+      if tab.is_enabled(arrow) { tab.click(arrow) }
+    }
+    :drag(layer, direction) => {
+      hold(tab, layer + 1, F64(direction.step))
+      tab.pointer_up()
+    }
+    :grab(layer) => {
+      hold(tab, layer + 1, 0.2)
+      tab.pointer_up()
+    }
+    :undo => tab.press("z")
+    :restart => tab.press("r")
+    :choose(index) => {
+      tab.click(css("#skies"))
+      tab.click(css(".tiles:first-of-type .tile:nth-child({index + 1})"))
+    }
+    :toggle_sound => tab.click(css("header button[aria-label^='Turn sound']"))
+    :reload => tab.reload()
+  }
+}
+
+fn saved_best(tab: BrowserTab) -> Map<Text, Int> {
+  text = tab.stored(:local, "scores") else return Map()
+  scores = json.try_decode<Scores>(text) else panic("the scores can't be read")
+  scores.best
+}
+
+// Nothing here waits for the rain, so each step cuts the last one's short. Returns the best scores.
+fn play_through(steps: [Step]) -> Map<Text, Int> {
+  tab = open_game()
+  var model = Model { level: campaign.levels[0], games: [campaign.levels[0].start()] }
+  for step in steps {
+    perform(tab, step)
+    model.follow(step)
+    sky = model.game().sky
+    expect tab.texts(css("h2, #moves")) == [model.level.title, "{model.games.size - 1}"]
+    expect ground(tab) == describe_ground(sky)
+    for layer in 0..sky.layers {
+      expect tab.name_of(css(".layer:nth-child({layer + 1})")) == describe_layer(sky, layer)
+    }
+
+    expect saved_best(tab) == model.best
+  }
+
+  model.best
+}
+
+fn any_step(edit rng: Rng) -> Step {
+  (index, direction) = (Index(rng.below(3)), Direction.all[rng.below(2)])
+  match rng.below(14) {
+    0..=3 => :click(index, direction)
+    4..=6 => :drag(index, direction)
+    7 | 8 => :undo
+    9 => :restart
+    10 => :choose(index)
+    11 => :grab(index)
+    12 => :toggle_sound
+    else => :reload
+  }
+}
+
+// A session in a real browser takes seconds, so there are a few long ones.
+test "after a mix of steps, the page holds its level's start with its moves played" {
+  set_time_limit(3m)
+  var rng = random.new(each(0..4))
+  _ = play_through(List.filled_by(30, _ => any_step(edit rng)))
+}
+
+test "wins, losses, Undo and changes of level each leave the right scores" {
+  set_time_limit(2m)
+  best = play_through([
+    :click(0, :left), :drag(0, :left), :click(0, :left), :undo, :undo,
+    :drag(0, :right), :drag(2, :right), :toggle_sound, :click(0, :left),
+    :choose(2), :undo, :drag(0, :right), :grab(1), :click(2, :left), :undo, :restart,
+    :choose(0), :drag(2, :right), :reload, :click(0, :right), :choose(1), :undo,
+  ])
+
+  expect best.size == 2 and best.get("First Drop") == 1 and best.get("Round the World") == 2
+}
