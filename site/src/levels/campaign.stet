@@ -12,5 +12,14 @@ pub fn after(level: Level) -> Level? { levels.get((try levels.find(level)) + 1) 
 
 // Where a visit starts. That's the first level if all of them have been won.
 pub fn first_unwon(scores: Scores) -> Level {
+  claim any at, level in levels {
+    result == level
+      and if scores.best.has(level.title) {
+        at == 0 and every other in levels { scores.best.has(other.title) }
+      } else {
+        every earlier in levels[..at] { scores.best.has(earlier.title) }
+      }
+  }
+
   levels.first_where(level => scores.stars(level) == 0) else levels[0]
 }

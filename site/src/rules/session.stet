@@ -5,6 +5,7 @@ import ./column { Drop }
 import ./game { Game }
 import ./hint { Hint, hint_for }
 import ./level { Level }
+import ./proofs/routes { counts_every_route, more_is_enough }
 import ./sky { Move, has_rained }
 
 pub type Session {
@@ -75,4 +76,15 @@ pub fn Session.ask_for_hint(edit self) {
   claim if @game.position().is_open() and not @start.position().is_hopeless() { @hint is not none }
 
   if @game.outcome() == :playing { @hint = hint_for(@start, @game.moves) }
+}
+
+// So the page never says "it can't be done in fewer" of a level that a player could win sooner.
+pub proof fn par_is_never_beaten(session: Session) {
+  require session.level.has_true_par() and session.game.position().is_won()
+  claim session.game.moves.size >= session.level.par
+
+  counts_every_route(session.start.position(), session.game.moves)
+  if session.game.moves.size < session.level.par {
+    more_is_enough(session.start.position(), session.game.moves.size, session.level.par - 1)
+  }
 }

@@ -21,6 +21,10 @@ pub type Sky {
 
 // Returns none unless there are columns, and they're all of one height.
 pub fn Sky.of(take columns: List<Column>) -> Sky? {
+  claim (result is not none)
+    == (columns.size > 0 and every column in columns { column.air.size == columns[0].air.size })
+  claim if result is some(sky) { sky.columns == columns }
+
   layers = (try columns.first()).air.size
   if columns.any(column => column.air.size != layers) { return none }
   Sky { layers, water: columns.sum(column => column.water()), columns }
