@@ -25,6 +25,19 @@ test "a slower win earns fewer stars" {
   expect tab.is_visible(role(:img, "1 star"))
 }
 
+test "one move over par isn't called the fewest, and hints and Undo cost nothing" {
+  tab = open_game()
+  slide(tab, "2L 3R")
+  expect card(tab) == ["The rain has landed", "2 moves. It can be done in 1."]
+  expect tab.is_visible(role(:img, "2 stars"))
+  tab.click("Undo")
+  tab.click("Undo")
+  tab.click("Hint")
+  slide(tab, "3R")
+  expect card(tab) == ["The rain has landed", "1 move, and it can't be done in fewer."]
+  expect tab.is_visible(role(:img, "3 stars"))
+}
+
 test "when the clouds run out, the player can try again" {
   tab = open_game()
   slide(tab, "1L 1L 1L")

@@ -70,3 +70,12 @@ test "keys don't reach the game while the help is open" {
   press_all(tab, "down left left escape")
   expect moves(tab) == "0" and not tab.is_visible(role(:dialog, "How to play"))
 }
+
+test "once the game is over, the keys make no move and give no hint" {
+  tab = open_game()
+  press_all(tab, "down down down right")
+  wait(2s)
+  press_all(tab, "left h")
+  expect moves(tab) == "1" and tab.count(css("#hint mark")) == 0
+  expect tab.is_visible("1 move, and it can't be done in fewer.")
+}

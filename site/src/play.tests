@@ -128,6 +128,7 @@ test "wins, losses, Undo and changes of level each leave the right scores" {
     :click(0, :left), :drag(0, :left), :click(0, :left), :undo, :undo,
     :drag(0, :right), :drag(2, :right), :toggle_sound, :click(0, :left),
     :choose(2), :undo, :drag(0, :right), :grab(1), :click(2, :left), :undo, :restart,
+    :choose(1), :click(1, :left), :click(1, :left), :click(1, :left), :click(1, :left),
     :choose(0), :drag(2, :right), :reload, :click(0, :right), :choose(1), :undo,
   ])
 
