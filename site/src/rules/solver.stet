@@ -26,20 +26,19 @@ pub fn shortest_route(start: Game) -> List<Move>? {
   spec var depth = 0
   while not frontier.is_empty() {
     invariant depth >= 0 and are_reached(start, frontier, depth)
+
+    // Some game in the frontier is still on a shortest win, if there is one.
     invariant leads(frontier, start.position(), depth)
+
+    // A sky that has been seen is no nearer a win than the frontier is, so it's safe to skip.
     invariant every key in seen { covers_key(frontier, [], key) }
     decreases height_of_water(start.position()) + 1 - depth
 
     var next = List<Game>()
     for done, reached in frontier {
       invariant are_reached(start, next, depth + 1)
-      invariant every key in seen { covers_key(frontier, next, key) }
-      invariant every game in frontier[..done] {
-        covers_moves(frontier, next, game.position(), moves)
-      }
 
       for tried, move in moves {
-        invariant are_reached(start, next, depth + 1)
         invariant every key in seen { covers_key(frontier, next, key) }
         invariant every game in frontier[..done] {
           covers_moves(frontier, next, game.position(), moves)

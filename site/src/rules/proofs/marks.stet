@@ -24,10 +24,6 @@ pub proof fn same_marks_win_alike(one: Position, other: Position, moves: Int) {
   require marks_of(one) == marks_of(other)
   claim one.can_be_won_within(moves) == other.can_be_won_within(moves)
 
-  prove marks_of(one)[0] == one.layers and marks_of(other)[0] == other.layers
-  prove marks_of(one)[1..] == marks_of_strips(one.strips)
-  prove marks_of(other)[1..] == marks_of_strips(other.strips)
-
   marks_read_back(one.strips, other.strips, one.layers)
   alike_win_alike(one, other, moves)
 }
@@ -47,19 +43,7 @@ proof fn marks_read_back(ones: [Strip], others: [Strip], layers: Int) {
 
   if ones.last() is some(one) and others.last() is some(other) {
     (earlier, other_earlier) = (ones[..ones.size - 1], others[..others.size - 1])
-    at = marks_of_strips(earlier).size
-    prove marks_of_strips(other_earlier).size == at
-    prove marks_of_strips(ones)[..at] == marks_of_strips(earlier)
-    prove marks_of_strips(others)[..at] == marks_of_strips(other_earlier)
     marks_read_back(earlier, other_earlier, layers)
-    prove marks_of_strips(ones)[at] == plot_mark(one)
-      and marks_of_strips(others)[at] == plot_mark(other)
-    prove every y in 0..layers { one.air[y] == other.air[y] } by {
-      prove marks_of_strips(ones)[at + 1 + y] == mark_of(one.air[y])
-      prove marks_of_strips(others)[at + 1 + y] == mark_of(other.air[y])
-    }
-
-    prove one.air == other.air
   }
 }
 

@@ -2,7 +2,7 @@
 import ../position { Position }
 import ../sky { Move }
 
-// No list of moves wins a hopeless position, and none wins in fewer moves than a position takes.
+// `can_be_won_within` overlooks no list of moves that wins.
 pub proof fn counts_every_route(position: Position, route: [Move]) {
   require position.after_all(route).is_won()
   claim position.can_be_won_within(route.size)

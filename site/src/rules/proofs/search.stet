@@ -62,7 +62,6 @@ pub proof fn goes_deeper(start: Game, reached: Game, move: Move, game: Game, dep
   claim is_reached(start, game, depth + 1)
 
   water_sinks(reached.position(), move)
-  prove game.moves[start.moves.size..][..depth] == reached.moves[start.moves.size..]
 }
 
 pub proof fn is_shortest(start: Game, frontier: [Game], won: Game, depth: Int) {
@@ -73,7 +72,6 @@ pub proof fn is_shortest(start: Game, frontier: [Game], won: Game, depth: Int) {
   claim start.position().takes(depth + 1) and not start.position().is_hopeless()
 
   counts_every_route(start.position(), won.moves[start.moves.size..])
-  prove not any_wins(frontier, 0)
 }
 
 // Keeping a game covers it and all that look like it, and uncovers nothing.
@@ -81,12 +79,6 @@ pub proof fn covers_more(frontier: [Game], next: [Game], game: Game) {
   claim covers_key(frontier, next + [game], marks_of(game.position()))
   claim every position: Position {
     if covers(frontier, next, position) { covers(frontier, next + [game], position) }
-  }
-
-  prove (next + [game])[next.size] == game
-  prove every moves: Int {
-    any_wins(next + [game], moves)
-      == (any_wins(next, moves) or game.position().can_be_won_within(moves))
   }
 
   prove every position: Position {
@@ -134,6 +126,7 @@ proof fn next_is_closer(frontier: [Game], next: [Game], moves: [Move], count: In
   claim if any_wins(frontier, count) { any_wins(next, count - 1) }
 
   if count > 0 {
+    // A win's first move is covered, by `next` or by a game in the frontier that wins sooner.
     prove every game in frontier {
       if game.position().can_be_won_within(count) {
         any_wins(frontier, count - 1) or any_wins(next, count - 1)

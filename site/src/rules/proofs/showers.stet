@@ -30,12 +30,10 @@ proof fn follows_strip(before: Column, drops: [Drop], after: Column) {
   prove every y, cell in before.air {
     caught(drops, y) == min(reaching(before.air, y), room(cell))
   } by {
-    counts_reaching(before.air, drops, y)
     fills_up(before.air, drops, drops.size, y)
   }
 
   counts_reaching(before.air, drops, before.air.size)
-  prove caught(drops, before.air.size) == passing(drops, before.air.size)
 }
 
 // How many of the drops got as far as a layer.

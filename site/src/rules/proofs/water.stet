@@ -30,7 +30,6 @@ proof fn stays_short(position: Position, moves: Int) {
   decreases max(moves, 0)
   claim not position.can_be_won_within(moves)
 
-  if position.is_won() { sum_le(position.strips, _ => 0, strip => spare_in(strip)) }
   if moves > 0 {
     prove every move: Move { not position.after(move).can_be_won_within(moves - 1) } by {
       never_gains(position, move)
@@ -48,8 +47,6 @@ proof fn never_gains(position: Position, move: Move) {
     prove every strip in slid.strips { spare_in(strip.rained()) <= spare_in(strip) } by {
       rain_spends(strip, strip.air.size)
     }
-
-    sum_le(slid.strips, strip => spare_in(strip.rained()), strip => spare_in(strip))
   }
 }
 
@@ -147,18 +144,15 @@ proof fn sinks_above(position: Position, move: Move, layer: Int) {
     sinks_above(position, move, layer - 1)
     slid = position.slid(move)
     slide_keeps_above(position, move, layer)
+
+    // A cloud in this layer is still in it after the slide.
     if position.strips.find_where(strip => strip.air[layer - 1] is :cloud(_)) is some(x) {
-      prove slid.strips[
-        if move.layer == layer - 1 {
-          upwind(x, if move.direction == :left { :right } else { :left }, slid.strips.size)
-        } else {
-          x
-        }
-      ].air[layer - 1] is :cloud(_)
+      opposite = if move.direction == :left { Direction.right } else { Direction.left }
+      carried_to = if move.layer == layer - 1 { upwind(x, opposite, slid.strips.size) } else { x }
+      prove slid.strips[carried_to].air[layer - 1] is :cloud(_)
     }
 
     rain_lowers(slid, layer, slid.strips.size)
-    prove position.after(move) == slid.rained()
   }
 }
 
