@@ -45,14 +45,36 @@ These hold for a sky of any size, and the claims are in site/src/rules.
   or there's no such layer, and a refused move changes nothing.
 - The counts of water in clouds, in the air and on the ground are right, and add up to the total.
   Putting them on the page is only tested.
-- Recording a win keeps the lower of the old and new counts of moves, and leaves other levels'
-  scores alone. Saving them in the browser is only tested.
+- **The solver** always ends. Its route wins, no shorter one does, and it finds none only if no
+  moves at all would win. How long it takes isn't proved.
+- **A hint is true.** Its move starts a shortest win, of the length that it gives. If it says that
+  there's no way to win, there isn't, and it names the fewest moves to undo before there is. An open
+  game always has a hint, if its level can be won. Putting a hint into words is only tested.
+- **The daily sky's par** is the fewest moves that win it, and is at least five. That a sky is found
+  for each date is only tested, on 90 dates.
+- **The game in hand** is always its level's start with its moves played, whatever mix of moves,
+  drags, Undo, Restart and changes of level led to it, and any hint that's showing is true of it. A
+  move adds just that move, Undo takes off just the last, Restart takes off all, and a hint changes
+  none. Which of those a click, a key or a drag asks for is only tested.
+- **Only a win records a score.** It's that game's count of moves, under that game's level. The
+  lower of the old and new counts is kept, and other levels' scores are left alone. Nothing writes to
+  the browser's storage but that and the sound switch. It's only tested that every win gets saved,
+  and that the switch leaves the scores alone. Scores that are read back are taken on trust.
+- **Stars** follow from the best count of moves and par, as above, and a visit starts at the first
+  level that has no score.
+
+A level's start is whatever its chart is read as, and the proofs assume that reading it doesn't
+panic. Apart from the solver's and the hint's ending, they're about calls that return. The claims on
+which code may save a score are in app.stet and saved.stet, and rest on Stet's experimental model of
+a page.
 
 ## What's only tested
 
-- **Par and hints.** The solver is compared with one that tries every sequence of moves, on 150 small
-  skies. Each level's par is compared with the solver, and so are 90 days' skies.
-- **Reading a level** from its chart, and the stars that a win earns.
+- **The eighteen levels' pars.** A test compares every one with the proved solver. "It can't be done
+  in fewer" rests on that, and it's proved that no game beats a par that's right.
+- **Reading a level** from its chart.
+- **What the page says and does.** Mixes of clicks, drags, Undo, Restart, changes of level and
+  reloads are compared with a plain model, step by step, with the scores that they save.
 - **The picture.** Tests read cells, clouds' drops, gardens, hay and the forecast back from the
   canvas's pixels. Others check that the animation ends on the sky that the rules gave.
 - **The controls:** dragging, interrupted touches, two fingers, keys, Undo, reloads, two tabs and
@@ -65,7 +87,9 @@ for screen readers, but hasn't been tried with one.
 
 | In site/src | |
 |-|-|
-| rules/ | The rules, the solver and the scores, with no state or views |
+| rules/ | The rules, the solver, the session and the scores, with no vars or views |
+| rules/position.stet | The game as mathematics, in which the claims about winning are written |
+| rules/proofs/ | The lemmas behind those claims, which a reader can skip |
 | levels/ | The eighteen levels, and the maker of the daily one |
 | play.stet, saved.stet | The game in hand, and what's kept between visits |
 | turn.stet, tune.stet | When each part of a move is seen and heard |
