@@ -57,16 +57,15 @@ These hold for a sky of any size, and the claims are in site/src/rules.
   move adds just that move, Undo takes off just the last, Restart takes off all, and a hint changes
   none. Which of those a click, a key or a drag asks for is only tested.
 - **Only a win records a score.** It's that game's count of moves, under that game's level. The
-  lower of the old and new counts is kept, and other levels' scores are left alone. Nothing writes to
-  the browser's storage but that and the sound switch. It's only tested that every win gets saved,
-  and that the switch leaves the scores alone. Scores that are read back are taken on trust.
-- **Stars** follow from the best count of moves and par, as above, and a visit starts at the first
-  level that has no score.
+  lower of the old and new counts is kept, and other levels' scores are left alone. Only that and
+  the sound switch save anything. It's only tested that every win gets saved, and that the switch
+  leaves the scores alone. Scores that are read back from the browser are taken on trust.
+- **Stars** follow from the best count of moves and par, as above. Finding the first level that has
+  no score is proved too, and that a visit opens on it is only tested.
 
-A level's start is whatever its chart is read as, and the proofs assume that reading it doesn't
-panic. Apart from the solver's and the hint's ending, they're about calls that return. The claims on
-which code may save a score are in app.stet and saved.stet, and rest on Stet's experimental model of
-a page.
+The proofs are about calls that don't panic, and a level's start is whatever its chart is read as.
+The claims on which code may save a score are in app.stet and saved.stet, and rest on Stet's
+experimental model of a page.
 
 ## What's only tested
 
