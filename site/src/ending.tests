@@ -64,3 +64,13 @@ test "the last level leads back to the list" {
   tab.click("Choose a sky")
   expect tab.is_visible("Petrichor, 3 stars")
 }
+
+test "on a phone that's on its side, the sound and the list can be reached after a win" {
+  tab = open_game()
+  tab.resize(667, 375)
+  slide(tab, "3R")
+  tab.click("Turn sound off")
+  expect tab.is_visible("Turn sound on")
+  tab.click("Sky 1 of 18")
+  expect tab.is_visible(role(:dialog, "Choose a sky"))
+}
