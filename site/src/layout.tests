@@ -1,0 +1,70 @@
+// Whatever the window's size, nothing on the page lies over anything else or runs off its side.
+import test_tabs { BrowserTab, css, open_blank_tab, wait }
+import ./helpers { choose, slide }
+import ./levels/campaign
+
+with test_tabs
+
+// Phones upright and on their sides, a tablet, and a laptop at 100%, 200% and 400% zoom.
+const windows: List<(Int, Int)> = [
+  (320, 568), (390, 664), (480, 320), (568, 320), (667, 375), (740, 360), (844, 390), (932, 430),
+  (768, 1024), (1280, 800), (640, 400), (320, 256),
+]
+
+const lasting_parts = "h1, header button, #air, .arrow, .score, .water, footer button"
+
+// A touch screen makes the buttons larger.
+fn open_by_touch() -> BrowserTab {
+  tab = open_blank_tab()
+  tab.add_touch_screen()
+  tab.set_frame_rate(1)
+  tab.set_reduced_motion(true)
+  tab.visit("/")
+  tab
+}
+
+// The windows in which these parts and the lasting ones don't each have a place of their own.
+fn crowded_windows(tab: BrowserTab, parts: Str) -> List<(Int, Int)> {
+  var crowded = List<(Int, Int)>()
+  for (width, height) in windows {
+    tab.resize(width, height)
+    boxes = tab.bounding_boxes(css("{lasting_parts}, {parts}"))
+    is_crowded = boxes.any(box => {
+      box.x < 0.0
+        or box.x + box.width > F64(width) + 0.5
+        or boxes.count(other => other.overlaps(box)) > 1
+    })
+
+    if is_crowded { crowded.push((width, height)) }
+  }
+
+  crowded
+}
+
+test "every level's title, note and hint have room" {
+  set_time_limit(3m)
+  tab = open_by_touch()
+  for title in campaign.levels.map(level => level.title) + ["Sky of 2027-03-01"] {
+    choose(tab, title)
+    tab.click("Hint")
+    expect (title, crowded_windows(tab, "h2, .note")) == (title, [])
+    expect (title, crowded_windows(tab, "h2, mark")) == (title, [])
+  }
+}
+
+test "every kind of ending has room" {
+  set_time_limit(2m)
+  (title, moves) = each(
+    ("First Drop", "3R"),
+    ("First Drop", "2L 3R"),
+    ("First Drop", "1L 1L 1L"),
+    ("Make Hay", "3L 3R"),
+    ("Petrichor", "1L 3L 3L 1R 1L 4R 3R"),
+  )
+
+  tab = open_by_touch()
+  choose(tab, title)
+  slide(tab, moves)
+  wait(1s)
+  expect crowded_windows(tab, ".ending section") == []
+}
