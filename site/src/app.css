@@ -8,8 +8,15 @@
   color: var(--cream);
 }
 
-.intro { position: relative; min-height: 5.25rem; padding: 0 1rem 0.75rem; }
-hgroup { display: grid; justify-items: center; gap: 0.2rem; text-align: center; }
+.intro { display: grid; align-items: start; min-height: 5.25rem; }
+hgroup {
+  grid-area: 1 / 1;
+  display: grid;
+  justify-items: center;
+  gap: 0.2rem;
+  padding: 0 1rem 0.75rem;
+  text-align: center;
+}
 h2 { margin: 0; font: 600 clamp(1.6rem, 4.6vmin, 2.4rem) / 1.2 var(--font-heading); }
 
 /* A hint and the ending each lie over what they replace, so that the board doesn't jump. */
@@ -28,10 +35,15 @@ mark {
   p { min-height: 3em; font-size: 0.95rem; }
 }
 
-/* On a phone that's on its side, the level's title moves up into the top bar. */
-@media (max-height: 30rem) and (orientation: landscape) {
+@media (max-height: 30rem) {
   .game { grid-template-rows: auto auto minmax(11rem, 1fr) auto; }
-  .intro { min-height: 0; margin-top: -2rem; padding-bottom: 0.4rem; pointer-events: none; }
+}
+
+/* On a phone that's on its side, the level's title shares a row with the top bar's buttons. */
+@media (max-height: 30rem) and (min-width: 35rem) {
+  .game { grid-template: auto minmax(11rem, 1fr) auto / minmax(0, 1fr) auto; }
+  .intro { grid-area: 1 / 1; min-height: 5rem; padding-top: 0.3rem; }
+  hgroup { justify-items: start; padding: 0 0 0.3rem 1rem; text-align: start; }
   h2 { font-size: 1.4rem; }
   p { font-size: 0.9rem; }
 }

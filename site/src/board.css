@@ -1,4 +1,4 @@
-.stage { container-type: size; display: grid; place-items: end center; }
+.stage { grid-column: 1 / -1; container-type: size; display: grid; place-items: end center; }
 
 /* A cell is as large as the stage allows, leaving room for the arrows and the ground. */
 #air {

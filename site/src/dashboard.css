@@ -1,4 +1,5 @@
 footer {
+  grid-column: 1 / -1;
   display: grid;
   grid-template-columns: 1fr auto 1fr;
   align-items: center;
@@ -43,7 +44,7 @@ footer {
   .buttons :global(svg) { display: none; }
 }
 
-@media (max-height: 30rem) and (orientation: landscape) {
+@media (max-height: 30rem) and (min-width: 35rem) {
   footer { grid-template-columns: auto 1fr auto; column-gap: 0.5rem; padding-block: 0.25rem; }
   .water { grid-area: auto; padding: 0; }
   .beads { display: none; }

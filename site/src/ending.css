@@ -1,5 +1,5 @@
-/* The card covers the level's title, so that the sky which explains the result stays in view. */
-.ending { position: absolute; inset: 0 0.6rem auto; z-index: 1; display: flex; justify-content: center; }
+/* The card shares the title's cell of the grid, so it can cover neither the top bar nor the sky. */
+.ending { grid-area: 1 / 1; z-index: 1; display: flex; justify-content: center; padding-inline: 0.6rem; }
 
 section {
   display: flex;
@@ -12,7 +12,6 @@ section {
   box-shadow: 0 0.4rem 1.5rem rgb(30 14 40 / 0.35);
   color: var(--soil);
   font-size: 1.7rem;
-  pointer-events: auto;
   animation: arrive 0.35s ease-out;
 }
 
@@ -23,8 +22,8 @@ button:focus-visible { outline-color: #1668bd; }
 
 @keyframes arrive { from { opacity: 0; translate: 0 -0.6rem; } }
 
-@media (max-width: 36rem) {
-  section { display: grid; gap: 0 0.7rem; padding: 0.55rem 0.8rem; font-size: 1.1rem; }
+@media (max-width: 36rem), (max-height: 30rem) {
+  section { display: grid; gap: 0 0.7rem; padding: 0.4rem 0.8rem; font-size: 1.1rem; }
   h3 { font-size: 1.15rem; }
   p { font-size: 0.82rem; }
   button { grid-area: 1 / 2 / 3; padding-inline: 0.7rem; font-size: 0.9rem; }
