@@ -18,38 +18,37 @@ fn open_by_touch() -> BrowserTab {
   tab = open_blank_tab()
   tab.add_touch_screen()
   tab.set_frame_rate(1)
-  tab.set_reduced_motion(true)
   tab.visit("/")
   tab
 }
 
-// The windows in which these parts and the lasting ones don't each have a place of their own.
-fn crowded_windows(tab: BrowserTab, parts: Str) -> List<(Int, Int)> {
+// The windows in which any of these sets of parts is crowded.
+fn crowded_windows(tab: BrowserTab, part_sets: [Str]) -> List<(Int, Int)> {
   var crowded = List<(Int, Int)>()
   for (width, height) in windows {
     tab.resize(width, height)
-    boxes = tab.bounding_boxes(css("{lasting_parts}, {parts}"))
-    is_crowded = boxes.any(box => {
-      box.x < 0.0
-        or box.x + box.width > F64(width) + 0.5
-        or boxes.count(other => other.overlaps(box)) > 1
-    })
-
-    if is_crowded { crowded.push((width, height)) }
+    if part_sets.any(parts => is_crowded(tab, parts, F64(width))) { crowded.push((width, height)) }
   }
 
   crowded
 }
 
+// Whether one of these parts or the lasting ones is off the side, or overlaps more than itself.
+fn is_crowded(tab: BrowserTab, parts: Str, width: F64) -> Bool {
+  boxes = tab.bounding_boxes(css("{lasting_parts}, {parts}"))
+  boxes.any(box => box.x < 0.0 or box.x + box.width > width + 0.5)
+    or boxes.any(box => boxes.count(other => other.overlaps(box)) > 1)
+}
+
 test "every level's title, note and hint have room" {
   set_time_limit(3m)
+  titles = campaign.levels.map(level => level.title) + ["Sky of 2027-03-01"]
   tab = open_by_touch()
-  for title in campaign.levels.map(level => level.title) + ["Sky of 2027-03-01"] {
-    choose(tab, title)
-    tab.click("Hint")
-    expect (title, crowded_windows(tab, "h2, .note")) == (title, [])
-    expect (title, crowded_windows(tab, "h2, mark")) == (title, [])
-  }
+  choose(tab, titles[each(0..titles.size)])
+  tab.click("Hint")
+
+  // A hint takes the note's place, so they're measured apart.
+  expect crowded_windows(tab, ["h2, .note", "h2, mark"]) == []
 }
 
 test "every kind of ending has room" {
@@ -66,5 +65,5 @@ test "every kind of ending has room" {
   choose(tab, title)
   slide(tab, moves)
   wait(1s)
-  expect crowded_windows(tab, ".ending section") == []
+  expect crowded_windows(tab, [".ending section"]) == []
 }
