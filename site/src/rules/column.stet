@@ -1,5 +1,5 @@
 // One column of the sky with the plot beneath it, and how rain falls through it.
-import ./cell { Cell, drops_to_condense }
+import ./cell { Cell }
 
 pub type Need = Int where 1 <= it <= 3
 pub type Plot = sand | hay | garden(need: Need)
@@ -65,7 +65,7 @@ fn first_dry_beneath(air: [Cell], from: Size) -> Size {
 }
 
 // The rest of this file states the rules of rain a second way, by counting drops, for the claims
-// above. It shares no helper with the code.
+// above. It shares no helper or constant with the code.
 
 // Whether these are just the drops that should fall from this air, in order, each to its right
 // place.
@@ -103,7 +103,7 @@ pub spec fn caught(drops: [Drop], layer: Int) -> Int { drops.count(drop => drop.
 pub spec fn room(cell: Cell) -> Int {
   match cell {
     :dry | :cloud(1) => 1
-    :cold(gathered) => drops_to_condense - gathered
+    :cold(gathered) => 2 - gathered
     :damp | :cloud(_) => 0
   }
 }
@@ -113,7 +113,7 @@ pub spec fn after_shower(cell: Cell, absorbed: Int) -> Cell {
     :dry | :cloud(1) => if absorbed == 0 { :dry } else { :damp }
     :damp => :damp
     :cloud(drops) => :cloud(drops - 1)
-    :cold(_) if absorbed >= room(cell) => :cloud(drops_to_condense)
+    :cold(_) if absorbed >= room(cell) => :cloud(2)
     :cold(gathered) => :cold(gathered + max(absorbed, 0))
   }
 }
