@@ -64,6 +64,8 @@ test "every kind of ending has room" {
   tab = open_by_touch()
   choose(tab, title)
   slide(tab, moves)
+
+  // The card slides in from above, so let it come to rest.
   wait(1s)
   expect crowded_windows(tab, [".ending section"]) == []
 }
