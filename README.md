@@ -15,6 +15,21 @@ It's written in Stet, whose pages are experimental. It has only been tried in Ch
     stet test           # runs the tests, which need Node 22.15 or later, and Chromium
     stet release        # writes the site to site/dist
 
+## Questions for the owner
+
+The brief doesn't settle these.
+
+- **Should a game in progress be kept?** Today a reload, Restart or choosing any sky from the list
+  drops its moves, and Undo can't bring them back. That includes choosing the sky that's already
+  open, which could just close the list instead.
+- **Should the keyboard have a forecast?** Only a drag shows where the drops would fall. With keys
+  or arrows, a player has to make the move and undo it.
+- **Should saved scores be checked?** One that's edited by hand to be under par earns three stars
+  for good. If any one can't be read, all the stars start from nothing without a word, and the old
+  text is kept under "scores.unread". Each score could be checked, and dropped, by itself.
+- **Should a still page stop painting?** It repaints every frame, which costs battery. Reduced
+  motion stills the clouds, but not the rain or the hinted arrow's pulse.
+
 ## The rules
 
 1. A move slides one layer by one cell, with all that's in it. The sky wraps round.
@@ -56,10 +71,11 @@ These hold for a sky of any size, and the claims are in site/src/rules.
   drags, Undo, Restart and changes of level led to it, and any hint that's showing is true of it. A
   move adds just that move, Undo takes off just the last, Restart takes off all, and a hint changes
   none. Which of those a click, a key or a drag asks for is only tested.
-- **Only a win records a score.** It's that game's count of moves, under that game's level. The
-  lower of the old and new counts is kept, and other levels' scores are left alone. Only that and
-  the sound switch save anything. It's only tested that every win gets saved, and that the switch
-  leaves the scores alone. Scores that are read back from the browser are taken on trust.
+- **Only a win records a score.** It's that game's count of moves, under that level's title. The
+  lower of the old and new counts is kept, and other titles' scores are left alone. Only that and
+  the sound switch save anything. What they put in the browser is only tested: that every win is
+  added to the scores already there, and that the switch leaves those alone. So is that no two
+  levels share a title. Scores that are read back from the browser are taken on trust.
 - **Stars** follow from the best count of moves and par, as above. Finding the first level that has
   no score is proved too, and that a visit opens on it is only tested.
 
@@ -76,8 +92,9 @@ experimental model of a page.
   reloads are compared with a plain model, step by step, with the scores that they save.
 - **The picture.** Tests read cells, clouds' drops, gardens, hay and the forecast back from the
   canvas's pixels. Others check that the animation ends on the sky that the rules gave.
-- **The controls:** dragging, interrupted touches, two fingers, keys, Undo, reloads, two tabs and
-  small screens.
+- **The controls:** dragging, interrupted touches, two fingers, keys, Undo, reloads and two tabs.
+- **The layout.** On every level, and for every kind of ending, no part of the page covers another
+  or runs off the side. That's measured in twelve windows, from 320 by 256 to 1280 by 800.
 
 The choice and timing of notes are tested, but nobody has listened to them. The sky is described
 for screen readers, but hasn't been tried with one.
