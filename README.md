@@ -6,7 +6,8 @@ the hay dry. There are eighteen levels, and a new one is made for each day.
 
 Drag a layer sideways, or click the arrows at its ends. While you drag, dotted lines show where the
 drops would fall. On a keyboard, ↑ and ↓ choose a layer, ← and → slide it, Z undoes, R restarts and
-H gives a hint. Your stars are kept in the browser.
+H gives a hint. Hold Shift with ← or → to see the dotted lines without making the move. Your stars
+and your game are kept in the browser.
 
 It's written in Stet, whose pages are experimental. It has only been tried in Chromium.
 
@@ -14,21 +15,6 @@ It's written in Stet, whose pages are experimental. It has only been tried in Ch
     stet prove          # proves the claims
     stet test           # runs the tests, which need Node 22.15 or later, and Chromium
     stet release        # writes the site to site/dist
-
-## Questions for the owner
-
-The brief doesn't settle these.
-
-- **Should a game in progress be kept?** Today a reload, Restart or choosing any sky from the list
-  drops its moves, and Undo can't bring them back. That includes choosing the sky that's already
-  open, which could just close the list instead.
-- **Should the keyboard have a forecast?** Only a drag shows where the drops would fall. With keys
-  or arrows, a player has to make the move and undo it.
-- **Should saved scores be checked?** One that's edited by hand to be under par earns three stars
-  for good. If any one can't be read, all the stars start from nothing without a word, and the old
-  text is kept under "scores.unread". Each score could be checked, and dropped, by itself.
-- **Should a still page stop painting?** It repaints every frame, which costs battery. Reduced
-  motion stills the clouds, but not the rain or the hinted arrow's pulse.
 
 ## The rules
 
@@ -46,9 +32,32 @@ The brief doesn't settle these.
 Par is the fewest moves that win. It earns three stars, one move more earns two, and any other win
 earns one. Hints and Undo cost nothing.
 
-**A choice that the brief left open.** It says that drops pass through damp cells, and also that a
-cell can gather enough to become a cloud. A cell that's damp after one drop could never gather a
-second, so there are two kinds of dry air here, and only the cold kind makes clouds.
+A cell that's damp after one drop could never gather a second. So there are two kinds of dry air, and
+only the cold kind makes clouds.
+
+## What the page does
+
+**The browser keeps one game:** the sky and moves that were last chosen or changed, in any tab.
+
+- A visit opens on it, with Undo working back to its start, and with no hint and no rain. It's
+  exactly its sky's start with its moves played by the rules, and its coming back never earns or
+  loses a star.
+- If it was won, can't be read, names no sky or has a move that the rules refuse, a visit opens on
+  the first unwon sky.
+- Choosing the sky that's open just closes the list, unless its game is over, when it starts afresh.
+  Either way it counts as a choice, so that tab's game is the one that's kept. A visit, a hint and a
+  forecast keep nothing. Restart and choosing another sky drop the moves.
+- One tab never changes the game that's open in another. If storage is full or blocked, play goes
+  on, and only a win or the sound switch brings a notice that it wasn't saved.
+
+**A forecast** shows just where a move's drops would stop, and changes nothing in the game.
+
+- Shift with ← or → shows the chosen layer slid one cell, with the forecast that a drag would show.
+  With no layer chosen, it only chooses the top one. It shows nothing during a drag, or once the
+  game is over.
+- It ends when that arrow is let go, on Escape, when the window loses the focus, when a drag begins,
+  and when the sky or the chosen layer changes. Letting go of Shift alone doesn't end it, and once
+  it has ended, the arrow has to be pressed again.
 
 ## What's proved
 
