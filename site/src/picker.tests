@@ -71,6 +71,20 @@ test "scores that can't be read don't stop the game" {
   tab.reload()
   slide(tab, "3R")
   expect earned(tab) == "You have 3 of 54 stars."
+  expect tab.stored(:local, "scores.unread") == "\{\"best\": 7"
+}
+
+test "a score that isn't a whole number is ignored, and the others outlast the next win" {
+  tab = open_game()
+  tab.store(:local, "scores", `{"best":{"First Drop":1,"Virga":3,"Make Hay":"x"}}`)
+  tab.reload()
+  expect tab.texts(css("h2")) == ["Round the World"]
+  expect earned(tab) == "You have 6 of 54 stars."
+  slide(tab, "1R 3L")
+  tab.reload()
+  expect earned(tab) == "You have 9 of 54 stars."
+  tab.click(css("#skies"))
+  expect tab.is_visible("Make Hay, 0 stars")
 }
 
 test "today's sky can be won by its hints, and keeps its own stars" {
