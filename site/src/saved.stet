@@ -1,9 +1,9 @@
 // What the browser keeps between visits.
 import storage
-import ./rules/scores { Scores }
+import ./rules/scores { Scores, read_scores }
 import ./rules/session { Session }
 
-live saved_scores = storage.slot("scores", Scores())
+live saved_scores = storage.slot("scores", Scores(), from_text: read_scores)
 live saved_muting = storage.slot("muted", false)
 
 pub live scores = @saved_scores.value

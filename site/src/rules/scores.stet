@@ -13,6 +13,9 @@ pub fn Scores.new() -> Scores {
   Scores {}
 }
 
+// Returns none if the text isn't a list of scores.
+pub fn read_scores(text: Str) -> Scores? { json.try_decode<Scores>(text) }
+
 // Keeps the session's count of moves for its level, if it has been won and that's the best so far.
 pub fn Scores.record(edit self, session: Session) {
   spec title = session.level.title

@@ -27,3 +27,29 @@ test "each level keeps its own best win, in the form that browsers already hold"
   scores.record(after("B", [left(0)]))
   expect json.encode(scores) == `{"best":{"A":2,"B":1}}`
 }
+
+type Entry = whole(Int) | half_over(i32) | quoted(i32) | listed(i32) | other(json.Sample)
+
+test "each saved score is read by itself, whatever is saved beside it" (entries: List<Entry>) {
+  var members = List<Text>(), expected = Map<Text, Int>()
+  for index, entry in entries {
+    title = "Sky {index}"
+    value = match entry {
+      :whole(moves) => "{moves}"
+      :half_over(moves) => "{moves}.5"
+      :quoted(moves) => "\"{moves}\""
+      :listed(moves) => "[{moves}]"
+      :other(sample) => if sample.tree() is :number(_) { "null" } else { sample.tree().json() }
+    }
+
+    members.push("\"{title}\":{value}")
+    if entry is :whole(moves) { expected[title] = moves }
+  }
+
+  expect read_scores("\{\"best\":\{{members.join(",")}\}\}")?.best == expected
+}
+
+test "text that isn't a list of scores can't be read" {
+  expect read_scores(each("", "7", "null", "[1]", `{"best":7}`, `{"best":[1]}`, `{"best":{"A":1`))
+    is none
+}
