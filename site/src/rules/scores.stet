@@ -1,9 +1,9 @@
 // The fewest moves in which the player has won each level, by its title.
-import json { Json }
+import json { Json, RawJson }
 import ./level { Level }
 import ./session { Session }
 
-// No other file can write a score, so each one comes by way of `record`.
+// No other file can write a score, so each one comes by way of `record` or `read_scores`.
 pub type Scores { pub readonly best: Map<Text, Int> = Map() }
 pub Scores is Json
 
@@ -13,8 +13,30 @@ pub fn Scores.new() -> Scores {
   Scores {}
 }
 
-// Returns none if the text isn't a list of scores.
-pub fn read_scores(text: Str) -> Scores? { json.try_decode<Scores>(text) }
+// Saved scores, before their entries have been read.
+data Entries is Json { best: Map<Text, RawJson> = Map() }
+
+// Returns none if the text isn't a list of scores. An entry that isn't a whole number is left out.
+pub fn read_scores(text: Str) -> Scores? {
+  claim if json.try_decode<Scores>(text) is some(intact) { result == intact }
+
+  if json.try_decode<Scores>(text) is some(intact) { return intact }
+  entries = try json.try_decode<Entries>(text)
+  var scores = Scores()
+  for title, entry in entries.best {
+    if whole_number(entry.text()) is some(moves) { scores.best[title] = moves }
+  }
+
+  scores
+}
+
+// One such as 1e1 counts too. So does one that's too large for an Int, which earns the same stars
+// as the nearest Int.
+fn whole_number(text: Str) -> Int? {
+  if json.try_decode<Int>(text) is some(exact) { return exact }
+  number = try json.try_decode<F64>(text)
+  if number.is_finite() and number == number.floor() { number.to_int_clamped() } else { none }
+}
 
 // Keeps the session's count of moves for its level, if it has been won and that's the best so far.
 pub fn Scores.record(edit self, session: Session) {

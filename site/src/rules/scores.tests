@@ -53,3 +53,21 @@ test "text that isn't a list of scores can't be read" {
   expect read_scores(each("", "7", "null", "[1]", `{"best":7}`, `{"best":[1]}`, `{"best":{"A":1`))
     is none
 }
+
+test "a whole number is taken on trust, however it's written" {
+  (written, moves) = each(
+    ("0", 0),
+    ("-4", -4),
+    ("3.0", 3),
+    ("1e1", 10),
+    ("9007199254740993", 9007199254740993),
+    ("99999999999999999999", Int.max_value()),
+  )
+
+  scores = read_scores(`{"best":{"A": ?,"B":"Infinity","C":"NaN","D":2}}`.replace("?", written))
+  expect json.encode(scores) == `{"best":{"A":?,"D":2}}`.replace("?", "{moves}")
+}
+
+test "whatever scores were saved read back the same" (scores: Scores) {
+  expect read_scores(json.encode(scores)) == scores
+}
