@@ -1,0 +1,119 @@
+// Opens the built site in Chromium, for what Stet's test tabs can't do or see.
+import { spawn } from "node:child_process";
+import { once } from "node:events";
+import { mkdtemp, readFile, rm } from "node:fs/promises";
+import { createServer } from "node:http";
+import { tmpdir } from "node:os";
+import { extname, join } from "node:path";
+import { setTimeout as sleep } from "node:timers/promises";
+
+const loopback = "127.0.0.1";
+const contentTypes = { ".html": "text/html", ".js": "text/javascript", ".svg": "image/svg+xml" };
+
+// Runs the steps on a blank tab with nothing saved, and then closes all that it started.
+export async function withTab(steps) {
+  const server = await serveSite();
+  const profile = await mkdtemp(join(tmpdir(), "rain-"));
+  const browser = spawn(
+    process.env.CHROME_PATH ?? process.env.CHROME ?? "chromium",
+    ["--headless", "--no-sandbox", "--remote-debugging-pipe", `--user-data-dir=${profile}`],
+    { stdio: ["ignore", "ignore", "ignore", "pipe", "pipe"] },
+  );
+  const exited = once(browser, "exit");
+  const send = connect(browser);
+  try {
+    const { targetId } = await send("Target.createTarget", { url: "about:blank" });
+    const { sessionId } = await send("Target.attachToTarget", { targetId, flatten: true });
+    await send("Page.enable", {}, sessionId);
+    const { address, port } = server.address();
+    const url = `http://${address}:${port}/`;
+    await steps(new Tab(url, (method, params) => send(method, params, sessionId)));
+  } finally {
+    send("Browser.close").catch(() => browser.kill());
+    await exited;
+    server.close();
+    await rm(profile, { recursive: true, maxRetries: 10 });
+  }
+}
+
+class Tab {
+  // `send` makes a call of the DevTools protocol.
+  constructor(url, send) {
+    this.url = url;
+    this.send = send;
+  }
+
+  async visit() {
+    await this.read("window.isLeaving = true");
+    await this.send("Page.navigate", { url: this.url });
+    await this.until("!window.isLeaving && document.querySelector('#scenery')?.width > 300");
+  }
+
+  // The value of an expression in the page.
+  async read(expression) {
+    const reply = await this.send("Runtime.evaluate", {
+      expression,
+      awaitPromise: true,
+      returnByValue: true,
+    });
+    if (reply.exceptionDetails) throw new Error(`${expression}: ${reply.result.description}`);
+    return reply.result.value;
+  }
+
+  async until(condition) {
+    for (let tries = 0; !(await this.read(condition)); tries++) {
+      if (tries === 600) throw new Error(`This never came true: ${condition}`);
+      await sleep(100);
+    }
+  }
+
+  frames(count) {
+    return this.read(`(async () => {
+      for (let i = 0; i < ${count}; i++) await new Promise(requestAnimationFrame);
+    })()`);
+  }
+
+  text(selector) {
+    return this.read(`document.querySelector("${selector}").textContent`);
+  }
+
+  // `key` is what the key types, and `code` is its place on the keyboard.
+  async press(key, code = key, { ctrl = false } = {}) {
+    for (const type of ["keyDown", "keyUp"]) {
+      await this.send("Input.dispatchKeyEvent", { type, key, code, modifiers: ctrl ? 2 : 0 });
+    }
+    await this.frames(1);
+  }
+}
+
+async function serveSite() {
+  const server = createServer(async (request, response) => {
+    const path = request.url === "/" ? "/index.html" : request.url;
+    const body = await readFile(join(process.env.SITE, path)).catch(() => null);
+    response.writeHead(body ? 200 : 404, { "content-type": contentTypes[extname(path)] ?? "" });
+    response.end(body);
+  });
+  await once(server.listen(0, loopback), "listening");
+  return server;
+}
+
+// Each message on Chromium's pipes is JSON, and ends with a zero byte.
+function connect(browser) {
+  const waiting = new Map();
+  let unread = "";
+  let lastId = 0;
+  browser.stdio[4].setEncoding("utf8").on("data", (chunk) => {
+    const messages = (unread + chunk).split("\0");
+    unread = messages.pop();
+    for (const text of messages) {
+      const { id, result, error } = JSON.parse(text);
+      if (error) waiting.get(id).reject(new Error(error.message));
+      else waiting.get(id)?.resolve(result);
+    }
+  });
+  return (method, params = {}, sessionId) =>
+    new Promise((resolve, reject) => {
+      waiting.set(++lastId, { resolve, reject });
+      browser.stdio[3].write(`${JSON.stringify({ id: lastId, method, params, sessionId })}\0`);
+    });
+}
