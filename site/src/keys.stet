@@ -21,8 +21,12 @@ const usual_undo = Command<Order> { id: :undo, label: "Undo", keys: "mod+z" }
 
 var listener = Listener()
 
+fn order_for(edit keyboard: Listener, event: KeyEvent) -> Order? {
+  keyboard.press(event, commands + [usual_undo])
+}
+
 pub fn press(event: KeyEvent) {
-  order = @listener.press(event, commands + [usual_undo]) else return
+  order = order_for(edit @listener, event) else return
   match order {
     :up => play.choose_layer(-1)
     :down => play.choose_layer(1)

@@ -79,3 +79,36 @@ test "once the game is over, the keys make no move and give no hint" {
   expect moves(tab) == "1" and tab.count(css("#hint mark")) == 0
   expect tab.is_visible("1 move, and it can't be done in fewer.")
 }
+
+fn order_of(key: Str, place: Char, ctrl: Bool = false) -> Order? {
+  var keyboard = Listener()
+  order_for(edit keyboard, KeyEvent { key, code: "Key{place}", ctrl })
+}
+
+const places = "ABCDEFGHIJKLMNOPQRSTUVWXYZ"
+
+// Cyrillic, Greek, Armenian, Hebrew, Arabic, Hindi, Thai, Georgian, Korean and Japanese. Hindi and
+// Thai put a vowel or a tone mark in the place of R or H, and one Arabic key types two letters.
+const other_letters = "я Я к р ў ζ ρ Η զ ז ר ئ ق لا प ी ผ \u{0e49} ზ ㅋ つ"
+
+test "a letter that isn't Latin does what its place does on an American keyboard" {
+  for key in other_letters.words() {
+    for place in places.chars {
+      for ctrl in [false, true] {
+        expect order_of(key, place, ctrl: ctrl)
+          == order_of("{place}".lower_ascii(), place, ctrl: ctrl)
+      }
+    }
+  }
+}
+
+test "a Latin letter does the same in every place, and other keys aren't taken for letters" {
+  for place in places.chars {
+    expect ["z", "Z", "r", "h"].map(key => order_of(key, place))
+      == [some(:undo), some(:undo), some(:restart), some(:hint)]
+    expect order_of("z", place, ctrl: true) == :undo and order_of("y", place, ctrl: true) is none
+    for key in "y w é ž ß ı ă ệ ə ª ; ' 7 ٣ § ، \u{301} Dead Process".words() {
+      expect order_of(key, place) is none
+    }
+  }
+}
