@@ -63,6 +63,9 @@ and at the next win that text is kept under "scores.unread".
   and when the sky or the chosen layer changes. Letting go of Shift alone doesn't end it, and once
   it has ended, the arrow has to be pressed again.
 
+**Other keyboard layouts.** A key that types a Latin letter goes by that letter. One that types any
+other letter, or a vowel or tone mark as in Thai, goes by its place on an American keyboard.
+
 ## What's proved
 
 These hold for a sky of any size, and the claims are in site/src/rules.

@@ -1,4 +1,5 @@
 // The keyboard. The arrow keys choose a layer and slide it.
+import unicode
 import widgets/shortcuts { Command, Listener }
 import ./play
 import ./rules/sky { Direction, Move }
@@ -22,7 +23,19 @@ const usual_undo = Command<Order> { id: :undo, label: "Undo", keys: "mod+z" }
 var listener = Listener()
 
 fn order_for(edit keyboard: Listener, event: KeyEvent) -> Order? {
-  keyboard.press(event, commands + [usual_undo])
+  keyboard.press(KeyEvent { ..event, key: key_meant(event) }, commands + [usual_undo])
+}
+
+// A layout that has no Z or R goes by where an American keyboard has them.
+fn key_meant(event: KeyEvent) -> Text {
+  place = event.code.strip_prefix("Key") else return event.key
+  if event.key.chars.any(typed => is_non_latin_letter(typed)) { place } else { event.key }
+}
+
+// Scripts such as Thai and Devanagari write vowels as marks, which have keys like any letter.
+fn is_non_latin_letter(typed: Char) -> Bool {
+  (unicode.is_letter(typed) or unicode.mark_category(typed) is not none)
+    and unicode.script(typed) is not :latin | :common | :inherited
 }
 
 pub fn press(event: KeyEvent) {
