@@ -1,0 +1,71 @@
+#!/usr/bin/env node
+// Counts the canvas's paintings and the page's animations, which a test tab can't see.
+import assert from "node:assert/strict";
+import { setTimeout as sleep } from "node:timers/promises";
+import { withTab } from "./support/chromium.mjs";
+
+// Every painting fills the sky, so `fills` grows with each one.
+const countFills = `{
+  window.fills = 0;
+  const { fillRect } = CanvasRenderingContext2D.prototype;
+  CanvasRenderingContext2D.prototype.fillRect = function (...box) {
+    window.fills++;
+    fillRect.apply(this, box);
+  };
+}`;
+
+const endlessAnimations = `document.getAnimations()
+  .filter((animation) => animation.effect.getTiming().iterations === Infinity).length`;
+
+await withTab(async (tab) => {
+  const setMotion = (value) =>
+    tab.send("Emulation.setEmulatedMedia", { features: [{ name: "prefers-reduced-motion", value }] });
+  const resize = (width, height, deviceScaleFactor = 1) =>
+    tab.send("Emulation.setDeviceMetricsOverride", { width, height, deviceScaleFactor, mobile: false });
+  const click = (selector) => tab.read(`document.querySelector("${selector}").click()`);
+  const picture = () => tab.read("document.querySelector('#scenery').toDataURL()");
+
+  async function isPaintedDuring(wait) {
+    const before = await tab.read("fills");
+    await wait();
+    return (await tab.read("fills")) > before;
+  }
+
+  // Waits until a second or more has gone by with no painting.
+  async function comeToRest(after) {
+    const quietSpell = () => Promise.all([sleep(1200), tab.frames(10)]);
+    for (let tries = 0; await isPaintedDuring(quietSpell); tries++) {
+      assert.ok(tries < 15, `the canvas is still being painted after ${after}`);
+    }
+  }
+
+  await tab.send("Page.addScriptToEvaluateOnNewDocument", { source: countFills });
+  await setMotion("reduce");
+  await resize(800, 600);
+  await tab.visit();
+  await tab.press("h", "KeyH");
+  await tab.until(`getComputedStyle(document.querySelector(".hinted svg")).backgroundColor
+    === "rgb(255, 216, 77)"`);
+  assert.equal(await tab.read("document.querySelector('.hinted').ariaLabel"), "Slide layer 3 right");
+  assert.equal(await tab.read(endlessAnimations), 0, "the hinted arrow pulses");
+  assert.ok(!(await isPaintedDuring(() => sleep(5000))), "a still picture was painted");
+
+  await resize(700, 500);
+  await tab.until("document.querySelector('#scenery').width === 700");
+  await comeToRest("a resize");
+
+  const dry = await picture();
+  await click(".hinted");
+  assert.ok(await isPaintedDuring(() => tab.frames(5)), "the rain wasn't painted");
+  await tab.until("document.querySelector('.ending h3') !== null");
+  await comeToRest("a win");
+  assert.notEqual(await picture(), dry);
+
+  // Without reduced motion, the clouds bob and the arrow pulses.
+  await tab.press("z", "KeyZ");
+  await tab.press("h", "KeyH");
+  await comeToRest("Undo");
+  await setMotion("no-preference");
+  await tab.until(`${endlessAnimations} === 1`);
+  for (let i = 0; i < 5; i++) assert.ok(await isPaintedDuring(() => tab.frames(2)));
+});
