@@ -17,6 +17,13 @@ const countFills = `{
 const endlessAnimations = `document.getAnimations()
   .filter((animation) => animation.effect.getTiming().iterations === Infinity).length`;
 
+// This is what a page finds after its canvas has been dropped to save memory.
+const loseCanvas = `{
+  const canvas = document.querySelector("#scenery");
+  canvas.getContext("2d").reset();
+  canvas.dispatchEvent(new Event("contextrestored"));
+}`;
+
 await withTab(async (tab) => {
   const setMotion = (value) =>
     tab.send("Emulation.setEmulatedMedia", { features: [{ name: "prefers-reduced-motion", value }] });
@@ -24,6 +31,23 @@ await withTab(async (tab) => {
     tab.send("Emulation.setDeviceMetricsOverride", { width, height, deviceScaleFactor, mobile: false });
   const click = (selector) => tab.read(`document.querySelector("${selector}").click()`);
   const picture = () => tab.read("document.querySelector('#scenery').toDataURL()");
+
+  // A change of size wipes the canvas, so nothing of an earlier painting is left in this one.
+  async function freshPicture() {
+    const [width, height, ratio] = await tab.read("[innerWidth, innerHeight, devicePixelRatio]");
+    for (const across of [width + 20, width]) {
+      await resize(across, height, ratio);
+      await tab.until(`innerWidth === ${across}`);
+      await tab.frames(3);
+    }
+    return picture();
+  }
+
+  async function pointer(type, across) {
+    const { x, y } = await tab.read("document.querySelector('#air').getBoundingClientRect().toJSON()");
+    const at = { x: x + 100 + across, y: y + 20 };
+    await tab.send("Input.dispatchMouseEvent", { type, ...at, button: "left", clickCount: 1 });
+  }
 
   async function isPaintedDuring(wait) {
     const before = await tab.read("fills");
@@ -61,10 +85,39 @@ await withTab(async (tab) => {
   await comeToRest("a win");
   assert.notEqual(await picture(), dry);
 
+  // Whatever changes the picture, all motion ends, and on just what a fresh painting would show.
+  const changes = {
+    "Undo": () => tab.press("z", "KeyZ"),
+    "a move": () => click(".arrow.left"),
+    "Restart": () => tab.press("r", "KeyR"),
+    "a drag that's held": async () => {
+      await pointer("mousePressed", 0);
+      await pointer("mouseMoved", 50);
+    },
+    "a drag that's canceled": async () => {
+      await tab.press("Escape");
+      await pointer("mouseReleased", 50);
+    },
+    "another sky": async () => {
+      await click("#skies");
+      await click(".tile.evening");
+    },
+    "larger text": () => tab.read("document.documentElement.style.fontSize = '20px'"),
+    "a sharper screen": () => resize(700, 500, 1.5),
+    "the browser's loss of the canvas": () => tab.read(loseCanvas),
+  };
+  for (const [name, change] of Object.entries(changes)) {
+    const before = await picture();
+    await change();
+    await comeToRest(name);
+    assert.equal(await tab.read(endlessAnimations), 0, `something keeps moving after ${name}`);
+    const after = await picture();
+    assert.ok(after === (await freshPicture()), `the picture is stale after ${name}`);
+    assert.ok(after !== before || name.includes("loss"), `nothing came of ${name}`);
+  }
+
   // Without reduced motion, the clouds bob and the arrow pulses.
-  await tab.press("z", "KeyZ");
   await tab.press("h", "KeyH");
-  await comeToRest("Undo");
   await setMotion("no-preference");
   await tab.until(`${endlessAnimations} === 1`);
   for (let i = 0; i < 5; i++) assert.ok(await isPaintedDuring(() => tab.frames(2)));
