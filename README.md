@@ -66,6 +66,9 @@ and at the next win that text is kept under "scores.unread".
 **Other keyboard layouts.** A key that types a Latin letter goes by that letter. One that types any
 other letter, or a vowel or tone mark as in Thai, goes by its place on an American keyboard.
 
+**With reduced motion,** the clouds are still, the hinted arrow is lit steadily, and the canvas is
+painted only while its picture changes. A move's rain still falls, since it shows what happened.
+
 ## What's proved
 
 These hold for a sky of any size, and the claims are in site/src/rules.

@@ -74,7 +74,7 @@ await withTab(async (tab) => {
   assert.equal(await tab.read(endlessAnimations), 0, "the hinted arrow pulses");
   assert.ok(!(await isPaintedDuring(() => sleep(5000))), "a still picture was painted");
 
-  await resize(700, 500);
+  await resize(700, 560);
   await tab.until("document.querySelector('#scenery').width === 700");
   await comeToRest("a resize");
 
@@ -103,7 +103,7 @@ await withTab(async (tab) => {
       await click(".tile.evening");
     },
     "larger text": () => tab.read("document.documentElement.style.fontSize = '20px'"),
-    "a sharper screen": () => resize(700, 500, 1.5),
+    "a sharper screen": () => resize(700, 560, 1.5),
     "the browser's loss of the canvas": () => tab.read(loseCanvas),
   };
   for (const [name, change] of Object.entries(changes)) {

@@ -61,6 +61,10 @@
   to { box-shadow: 0 0 0 1rem rgb(255 216 77 / 0); }
 }
 
+@media (prefers-reduced-motion: reduce) {
+  .arrow.hinted :global(svg) { animation: none; }
+}
+
 @media (hover: hover) {
   .layer:hover .track.free:not(.held) { box-shadow: 0 0 0 2px rgb(255 246 230 / 0.45); }
   .arrow:enabled:hover :global(svg) { background: var(--cream); color: var(--soil); }

@@ -1,4 +1,4 @@
-// The canvas, which lies behind the whole page and is painted afresh in every frame.
+// The canvas, which lies behind the whole page and is painted afresh whenever its picture changes.
 import browser
 import page
 import ./paint/layout { Layout }
@@ -7,22 +7,35 @@ import ./paint/pen { ease_out }
 import ./play
 import ./turn { slide_time }
 
+// All that decides what's on the canvas.
+data Frame { layout: Layout, sharpness: F64, scene: Scene }
+
+// A browser may drop a canvas to save memory, and gives it back blank.
+var is_wiped = false
+
 pub view Scenery() {
   <canvas id="scenery" aria-hidden="true" on.mount={await keep_painting(element)}></canvas>
 }
 
 fn keep_painting(canvas: HTMLCanvasElement) {
   pen = canvas.get_context("2d") else return
+  canvas.on_contextrestored(_ => @is_wiped = true)
+  var painted: Frame? = none
   loop {
     milliseconds = await Window.next_frame()
     layout = measure() else continue
     sharpness = min(window.device_pixel_ratio, 2.0)
+    frame = Frame { layout, sharpness, scene: current_scene(milliseconds) }
+    if painted == frame and not @is_wiped { continue }
     resize(canvas, layout.width * sharpness, layout.height * sharpness)
     pen.set_transform(sharpness, 0, 0, sharpness, 0, 0)
-    paint(pen, layout, current_scene(milliseconds))
+    paint(pen, layout, frame.scene)
+    painted = frame
+    @is_wiped = false
   }
 }
 
+// A time is left at 0 where it would change nothing, so that a still picture's scenes are equal.
 fn current_scene(milliseconds: F64) -> Scene {
   is_still = Window.matches_media("(prefers-reduced-motion: reduce)")
   turn_time = seconds_since(play.turn_began)
@@ -30,7 +43,7 @@ fn current_scene(milliseconds: F64) -> Scene {
     hour: play.level.hour,
     sky: play.game.sky,
     turn: play.turn,
-    turn_time,
+    turn_time: if play.turn is none { 0.0 } else { turn_time },
     forecast: play.forecast,
     shifts: List.filled_by(play.game.sky.layers, layer => shift_of(layer)),
     rainbow: if play.game.outcome() == :watered { ease_out((turn_time - 1.0) / 1.6) } else { 0.0 },
