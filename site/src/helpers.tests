@@ -44,3 +44,11 @@ pub fn hold(tab: BrowserTab, number: Int, cells: F64) {
 }
 
 pub fn moves(tab: BrowserTab) -> Text { tab.texts(css("#moves")).join("") }
+
+// What the list of skies says of the stars.
+pub fn earned(tab: BrowserTab) -> Text {
+  tab.click(css("#skies"))
+  text = tab.texts(css("#earned")).join("")
+  tab.click("Close")
+  text
+}

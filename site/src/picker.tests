@@ -1,14 +1,7 @@
-import test_tabs { BrowserTab, css, open_blank_tab, role }
-import ./helpers { choose, layer, open_game, slide }
+import test_tabs { css, open_blank_tab, role }
+import ./helpers { choose, earned, layer, open_game, slide }
 
 with test_tabs
-
-fn earned(tab: BrowserTab) -> Text {
-  tab.click(css("#skies"))
-  text = tab.texts(css("#earned")).join("")
-  tab.click("Close")
-  text
-}
 
 test "any level can be chosen, even while a drop is falling" {
   tab = open_game()

@@ -1,0 +1,78 @@
+// What comes back after a reload, or on a later visit.
+import test_tabs { BrowserTab, css, open_blank_tab, role, wait }
+import ./helpers { choose, earned, moves, open_game, slide }
+
+with test_tabs
+
+// The open sky's title, and the count of moves.
+fn game(tab: BrowserTab) -> List<Text> { tab.texts(css("h2, #moves")) }
+
+fn water(tab: BrowserTab) -> Text { tab.texts(css("#water")).join("") }
+
+test "a game outlasts a reload and being chosen again, until it's won" {
+  tab = open_game()
+  choose(tab, "Petrichor")
+  slide(tab, "1L 3L 3L")
+  tab.reload()
+  expect game(tab) == ["Petrichor", "3"]
+  expect water(tab) == "3 in clouds + 8 in the air + 1 landed = 12"
+  choose(tab, "Petrichor")
+  expect not tab.is_visible(role(:dialog)) and moves(tab) == "3"
+  tab.click("Undo")
+  expect water(tab) == "5 in clouds + 7 in the air + 0 landed = 12"
+  tab.reload()
+  expect moves(tab) == "2"
+  slide(tab, "3L 1R 1L 4R 3R")
+  expect tab.is_visible(role(:img, "3 stars"))
+  tab.reload()
+  expect game(tab) == ["First Drop", "0"] and earned(tab) == "You have 3 of 54 stars."
+}
+
+test "a lost game comes back with no rain to wait for, and starts afresh when it's chosen" {
+  tab = open_game()
+  slide(tab, "1L 1L 1L")
+  tab.reload()
+  expect tab.texts(css(".ending h3, #moves")) == ["The clouds are spent", "3"]
+  choose(tab, "First Drop")
+  expect moves(tab) == "0"
+  choose(tab, "Virga")
+  tab.reload()
+  expect game(tab) == ["Virga", "0"]
+}
+
+test "an earlier day's sky comes back, without its hint" {
+  tab = open_game()
+  choose(tab, "Sky of 2027-03-01")
+  tab.click("Hint")
+  tab.click(css(".hinted"))
+  tab.click("Hint")
+  expect tab.count(css("#hint mark, .hinted")) == 2
+  water_left = water(tab)
+  tab.close()
+  wait(24h)
+  later = open_game()
+  expect game(later) == ["Sky of 2027-03-01", "1"] and water(later) == water_left
+  expect later.count(css("#hint mark, .hinted")) == 0
+  later.click("Daily sky")
+  expect later.is_visible("Sky of 2027-03-02, 0 stars")
+}
+
+test "a kept game that's been spoiled gives way to the first unwon sky, and costs no stars" {
+  tab = open_game()
+  slide(tab, "3R")
+  choose(tab, "Petrichor")
+  slide(tab, "1L")
+  kept = tab.stored(:local, "game") else ""
+  expect kept == `{"title":"Petrichor","moves":[{"layer":0,"direction":"left"}]}`
+  for spoiled in [
+    kept.replace("}]", `},{"layer":8,"direction":"left"}]`),
+    kept.replace("0", "-1"),
+    kept.replace("left", "up"),
+    kept.replace("Petrichor", "Atlantis"),
+    kept.replace("}]}", ""),
+  ] {
+    tab.store(:local, "game", spoiled)
+    tab.reload()
+    expect game(tab) == ["Virga", "0"] and earned(tab) == "You have 3 of 54 stars."
+  }
+}
