@@ -20,33 +20,59 @@ type Step =
   | choose(Index)
   | toggle_sound
   | reload
+  | hint
+  | switch_tab
 
-// What the page should hold, with a copy of each game that Undo can go back to.
-data Model { level: Level, games: List<Game>, best: Map<Text, Int> = Map() }
+// A level, with a copy of each game that Undo can go back to.
+data History { level: Level, games: List<Game> }
 
-fn Model.game(self) -> Game { @games[@games.size - 1] }
+fn History.of(index: Size) -> History {
+  History { level: campaign.levels[index], games: [campaign.levels[index].start()] }
+}
 
-fn Model.open(edit self, index: Size) {
-  @level = campaign.levels[index]
-  @games = [@level.start()]
+fn History.game(self) -> Game { @games[@games.size - 1] }
+
+// What two tabs should hold, and what the browser should keep.
+data Model {
+  front: History = History.of(0),
+  behind: History = History.of(0),
+  kept: History? = none,
+  best: Map<Text, Int> = Map(),
 }
 
 fn Model.follow(edit self, step: Step) {
+  before = copy @front
   match step {
     :click(layer, direction) | :drag(layer, direction) => {
-      var next = @game()
+      var next = @front.game()
       if next.play(Move { layer, direction }) is none { return }
       if next.outcome() == :watered {
-        @best[@level.title] = min(next.moves.size, @best.get(@level.title) else Int.max_value())
+        title = @front.level.title
+        @best[title] = min(next.moves.size, @best.get(title) else Int.max_value())
       }
 
-      @games.push(next)
+      @front.games.push(next)
     }
-    :undo => @games.truncate(max(@games.size - 1, 1))
-    :restart => @games.truncate(1)
-    :choose(index) => @open(index)
-    :reload => @open(campaign.levels.find_where(it => not @best.has(it.title)) else 0)
-    :grab(_) | :toggle_sound => {}
+    :undo => @front.games.truncate(max(@front.games.size - 1, 1))
+    :restart => @front.games.truncate(1)
+    :choose(index) => if campaign.levels[index] != @front.level
+        or @front.game().outcome() != :playing {
+      @front = History.of(index)
+    }
+    :reload => @front = if @kept is some(kept) and kept.game().outcome() != :watered {
+      kept
+    } else {
+      History.of(campaign.levels.find_where(it => not @best.has(it.title)) else 0)
+    }
+    :switch_tab => {
+      @front = @behind
+      @behind = before
+    }
+    :grab(_) | :toggle_sound | :hint => {}
+  }
+
+  if step is :choose(_) or (@front != before and step is not :reload | :switch_tab) {
+    @kept = @front
   }
 }
 
@@ -72,6 +98,8 @@ fn perform(tab: BrowserTab, step: Step) {
     }
     :toggle_sound => tab.click(css("header button[aria-label^='Turn sound']"))
     :reload => tab.reload()
+    :hint => tab.press("h")
+    :switch_tab => {}
   }
 }
 
@@ -83,13 +111,17 @@ fn saved_best(tab: BrowserTab) -> Map<Text, Int> {
 
 // Nothing here waits for the rain, so each step cuts the last one's short. Returns the best scores.
 fn play_through(steps: [Step]) -> Map<Text, Int> {
-  tab = open_game()
-  var model = Model { level: campaign.levels[0], games: [campaign.levels[0].start()] }
+  var tabs = [open_game(), open_game()], model = Model {}
   for step in steps {
+    if step == :switch_tab { tabs.reverse() }
+    tab = tabs[0]
     perform(tab, step)
     model.follow(step)
-    sky = model.game().sky
-    expect tab.texts(css("h2, #moves")) == [model.level.title, "{model.games.size - 1}"]
+    for i, history in [model.front, model.behind] {
+      expect tabs[i].texts(css("h2, #moves")) == [history.level.title, "{history.games.size - 1}"]
+    }
+
+    sky = model.front.game().sky
     expect ground(tab) == describe_ground(sky)
     for layer in 0..sky.layers {
       expect tab.name_of(css(".layer:nth-child({layer + 1})")) == describe_layer(sky, layer)
@@ -103,7 +135,7 @@ fn play_through(steps: [Step]) -> Map<Text, Int> {
 
 fn any_step(edit rng: Rng) -> Step {
   (index, direction) = (Index(rng.below(3)), Direction.all[rng.below(2)])
-  match rng.below(14) {
+  match rng.below(19) {
     0..=3 => :click(index, direction)
     4..=6 => :drag(index, direction)
     7 | 8 => :undo
@@ -111,12 +143,14 @@ fn any_step(edit rng: Rng) -> Step {
     10 => :choose(index)
     11 => :grab(index)
     12 => :toggle_sound
+    13 => :hint
+    14 | 15 => :switch_tab
     else => :reload
   }
 }
 
 // A session in a real browser takes seconds, so there are a few long ones.
-test "after a mix of steps, the page holds its level's start with its moves played" {
+test "after a mix of steps, each of two tabs holds its level's start with its moves played" {
   set_time_limit(3m)
   var rng = random.new(each(0..4))
   _ = play_through(List.filled_by(30, _ => any_step(edit rng)))
@@ -133,4 +167,14 @@ test "wins, losses, Undo and changes of level each leave the right scores" {
   ])
 
   expect best.size == 2 and best.get("First Drop") == 1 and best.get("Round the World") == 2
+}
+
+test "the game that's kept is the last one chosen or changed, and no other step takes its place" {
+  set_time_limit(2m)
+  _ = play_through([
+    :choose(1), :click(0, :right), :switch_tab, :undo, :restart, :hint, :grab(0), :toggle_sound,
+    :reload, :click(1, :left), :switch_tab, :choose(1), :switch_tab, :reload, :restart,
+    :switch_tab, :reload, :choose(0), :click(2, :right), :switch_tab, :reload, :switch_tab, :undo,
+    :switch_tab, :reload, :click(2, :right), :choose(0), :reload,
+  ])
 }
