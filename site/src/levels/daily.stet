@@ -8,6 +8,7 @@ import ../rules/solver { shortest_route }
 const width = 5
 const layers = 4
 const fewest_moves = 5
+const title_start = "Sky of "
 
 // About one sky in four is good enough, so this doesn't take long.
 pub fn daily_level(date: Date) -> Level {
@@ -16,7 +17,7 @@ pub fn daily_level(date: Date) -> Level {
   var rng = random.new(date.day_number())
   loop {
     level = Level {
-      title: "Sky of {date}",
+      title: "{title_start}{date}",
       note: "Each day has its own sky, and it's the same for everyone.",
       hour: Hour.all[date.day_number().floor_mod(Hour.all.size)],
       par: 0,
@@ -27,6 +28,9 @@ pub fn daily_level(date: Date) -> Level {
     if route.size >= fewest_moves { return Level { ..level, par: route.size } }
   }
 }
+
+// Returns none unless this is a daily sky's title.
+pub fn date_in_title(title: Str) -> Date? { Date.parse(try title.strip_prefix(title_start)) }
 
 fn scatter_chart(edit rng: Rng) -> Text {
   var rows: List<List<Text>> = List.filled(layers, List.filled(width, "."))

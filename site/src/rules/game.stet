@@ -36,12 +36,20 @@ pub fn Game.play(edit self, move: Move) -> List<List<Drop>>? {
 // The game that these further moves lead to. Any that are refused are left out.
 pub fn Game.after_all(self, moves: [Move]) -> Game {
   claim result.position() == @position().after_all(moves)
-  claim if @position().allows_all(moves) { result.moves == @moves + moves }
+  claim if @position().allows_all(moves) {
+    result.moves == @moves + moves
+  } else {
+    result.moves.size < @moves.size + moves.size
+  }
 
   var game = copy self
   for done, move in moves {
     invariant game.position() == @position().after_all(moves[..done])
-    invariant if @position().allows_all(moves[..done]) { game.moves == @moves + moves[..done] }
+    invariant if @position().allows_all(moves[..done]) {
+      game.moves == @moves + moves[..done]
+    } else {
+      game.moves.size < @moves.size + done
+    }
 
     _ = game.play(move)
   }

@@ -2,6 +2,7 @@
 import ./chart { read_sky }
 import ./game { Game }
 import ./position { position_of }
+import ./sky { Move }
 
 pub table Hour | title: Str {
   morning      | "Morning"
@@ -22,6 +23,13 @@ pub fn Level.start(self) -> Game {
 // Whether the level can be won in its par, and in no fewer moves.
 pub spec fn Level.has_true_par(self) -> Bool {
   read_sky(@chart) is some(sky) and position_of(sky).takes(@par)
+}
+
+// Whether the rules allow each of these moves in turn, and they haven't won.
+pub spec fn Level.can_resume(self, moves: [Move]) -> Bool {
+  read_sky(@chart) is some(sky)
+    and position_of(sky).allows_all(moves)
+    and not position_of(sky).after_all(moves).is_won()
 }
 
 pub fn Level.stars_for(self, moves: Int) -> Int {

@@ -28,6 +28,19 @@ pub fn Session.new(take level: Level) -> Session {
   Session { level, game: start, start }
 }
 
+// The session that these moves lead to. Returns none if they've won, or if any is refused.
+pub fn Session.resumed(take level: Level, moves: [Move]) -> Session? {
+  claim (result is not none) == level.can_resume(moves)
+  claim if result is some(session) {
+    session.level == level and session.game.moves == moves and session.hint is none
+  }
+
+  start = level.start()
+  game = start.after_all(moves)
+  if game.moves.size < moves.size or game.outcome() == :watered { return none }
+  Session { level, game, start }
+}
+
 // Returns each column's drops, or none if the move is refused.
 pub fn Session.play(edit self, move: Move) -> List<List<Drop>>? {
   claim @level == old @level

@@ -1,4 +1,5 @@
 // The whole sky and the plain beneath it, and what one move does to them.
+import json { Json }
 import ./column { Column, Drop, after_shower, caught, is_shower }
 
 // `step` is how far a layer goes, in columns.
@@ -7,7 +8,7 @@ pub table Direction | step: Int {
   right             | 1
 }
 
-pub data Move { layer: Size, direction: Direction }
+pub data Move is Json { layer: Size, direction: Direction }
 
 // No other file can change these fields, and every function here has to keep the claims.
 pub type Sky {

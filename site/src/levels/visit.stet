@@ -1,0 +1,45 @@
+// The game that's kept between visits, and what a visit opens on.
+import json { Json }
+import ../rules/level { Level }
+import ../rules/scores { Scores }
+import ../rules/session { Session }
+import ../rules/sky { Move }
+import ./campaign
+import ./daily { daily_level, date_in_title }
+
+// The sky itself isn't kept, so whatever is read back has to be played by the rules.
+pub data KeptGame is Json { title: Text, moves: List<Move> }
+
+pub fn KeptGame.of(session: Session) -> KeptGame {
+  claim result.title == session.level.title and result.moves == session.game.moves
+
+  KeptGame { title: session.level.title, moves: session.game.moves }
+}
+
+pub fn opening(kept: KeptGame?, scores: Scores) -> Session {
+  claim if kept is some(game)
+      and level_titled(game.title) is some(level)
+      and level.can_resume(game.moves) {
+    result.level == level and result.game.moves == game.moves
+  } else {
+    result.level == campaign.first_unwon(scores) and result.game.moves.is_empty()
+  }
+
+  claim result.hint is none
+
+  // A visit can't open on a win that nobody has just played.
+  claim result.game.moves.is_empty() or not result.game.position().is_won()
+
+  if kept is some(game) and level_titled(game.title) is some(level) {
+    if Session.resumed(level, game.moves) is some(session) { return session }
+  }
+
+  Session(campaign.first_unwon(scores))
+}
+
+fn level_titled(title: Str) -> Level? {
+  claim if result is some(level) { level.title == title }
+
+  if date_in_title(title) is some(date) { return daily_level(date) }
+  campaign.levels.first_where(level => level.title == title)
+}
