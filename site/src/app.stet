@@ -16,7 +16,7 @@ import ./words { describe_hint }
 claim never uses Session.play except [play.slide]
 claim never uses saved.record_win except [play.slide]
 claim never uses Scores.record except [saved.record_win]
-claim never uses Storage.set except [saved.record_win, saved.toggle_sound]
+claim never uses Storage.set except [saved.record_win, saved.keep_game, saved.toggle_sound]
 
 view Page() {
   <main class="game dark" on.keydown={keys.press(event)}>

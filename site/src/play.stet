@@ -1,6 +1,7 @@
 // The game that's being played, and what's moving on the screen because of it.
 import ./grip { Grip }
 import ./levels/campaign
+import ./levels/visit
 import ./rules/column { Drop }
 import ./rules/game { Game, Outcome }
 import ./rules/level { Level }
@@ -14,7 +15,8 @@ import ./turn { Turn, duration_of }
 // A layer that's easing into its place, from a number of cells to the right of it.
 pub data Glide { layer: Size, from: F64, began: MonotonicTime }
 
-var session = Session(campaign.first_unwon(saved.scores))
+// The kept game is read only here, so that another tab's moves never reach this one.
+var session = visit.opening(saved.kept_game, saved.scores)
 pub live level = @session.level
 pub live game = @session.game
 pub live hint = @session.hint
@@ -46,6 +48,7 @@ pub fn slide(move: Move, shift: F64 = 0.0) {
   before = @game
   showers = @session.play(move) else return
   if @game.outcome() == :watered { saved.record_win(@session) }
+  saved.keep_game(@session)
   cut_short()
   ease_in(move.layer, shift - F64(move.direction.step))
   play_out(Turn { slid: before.sky.slid(move), showers })
@@ -53,19 +56,27 @@ pub fn slide(move: Move, shift: F64 = 0.0) {
 
 pub fn take_back() {
   move = @session.undo() else return
+  saved.keep_game(@session)
   cut_short()
   ease_in(move.layer, F64(move.direction.step))
 }
 
 pub fn start_over() {
+  had_moves = not @game.moves.is_empty()
   @session.restart()
+  if had_moves { saved.keep_game(@session) }
   cut_short()
 }
 
+// A game that's still going on in this level carries on, and becomes the one that's kept.
 pub fn open(next: Level) {
-  @session = Session(next)
-  @chosen_layer = none
-  cut_short()
+  if next != @level or @is_over {
+    @session = Session(next)
+    @chosen_layer = none
+    cut_short()
+  }
+
+  saved.keep_game(@session)
 }
 
 // The choice starts at the top layer, and stops at either end.

@@ -1,18 +1,25 @@
 // What the browser keeps between visits.
 import storage
+import ./levels/visit { KeptGame }
 import ./rules/scores { Scores, read_scores }
 import ./rules/session { Session }
 
 live saved_scores = storage.slot("scores", Scores(), from_text: read_scores)
 live saved_muting = storage.slot("muted", false)
 
+// This is saved at every move, so a notice that storage is full would never go away.
+live saved_game = storage.slot<KeptGame?>("game", none, shows_notice: false)
+
 pub live scores = @saved_scores.value
 pub live is_muted = @saved_muting.value
+pub live kept_game = @saved_game.value
 
 pub fn record_win(session: Session) {
   proved require session.game.position().is_won()
 
   @saved_scores.change(it => it.record(session))
 }
+
+pub fn keep_game(session: Session) { @saved_game.set(KeptGame.of(session)) }
 
 pub fn toggle_sound() { @saved_muting.set(not @is_muted) }

@@ -1,5 +1,5 @@
 // What comes back after a reload, or on a later visit.
-import test_tabs { BrowserTab, css, open_blank_tab, role, wait }
+import test_tabs { BrowserTab, css, role, wait }
 import ./helpers { choose, earned, moves, open_game, slide }
 
 with test_tabs
@@ -75,4 +75,44 @@ test "a kept game that's been spoiled gives way to the first unwon sky, and cost
     tab.reload()
     expect game(tab) == ["Virga", "0"] and earned(tab) == "You have 3 of 54 stars."
   }
+}
+
+test "a game that comes back earns its stars only when it's won here" {
+  tab = open_game()
+  tab.store(:local, "game", `{"title":"First Drop","moves":[{"layer":2,"direction":"right"}]}`)
+  tab.reload()
+  expect game(tab) == ["First Drop", "0"] and tab.stored(:local, "scores") is none
+  slide(tab, "2L")
+  tab.reload()
+  slide(tab, "3R")
+  expect earned(tab) == "You have 2 of 54 stars."
+}
+
+test "choosing the open sky keeps its game, even over one that this tab never heard of" {
+  tab = open_game()
+  slide(tab, "1L")
+  tab.press("down")
+  tab.click("Hint")
+  tab.store(:local, "game", `{"title":"Virga","moves":[]}`, is_heard: false)
+  choose(tab, "First Drop")
+  expect tab.count(css(".chosen, .hinted")) == 2
+  tab.reload()
+  expect game(tab) == ["First Drop", "1"]
+}
+
+test "with storage full, play goes on, and only a win brings a notice" {
+  tab = open_game()
+  tab.set_storage_full(true)
+  slide(tab, "1L 1R")
+  tab.click("Undo")
+  expect moves(tab) == "1" and not tab.screen().contains("saved")
+  slide(tab, "1R 3R")
+  expect tab.screen().contains("saved")
+  tab.click("Next sky")
+  slide(tab, "1R")
+  expect game(tab) == ["Virga", "1"] and earned(tab) == "You have 1 of 54 stars."
+  tab.set_storage_full(false)
+  slide(tab, "1R")
+  tab.reload()
+  expect game(tab) == ["Virga", "2"] and tab.browser_messages().is_empty()
 }
