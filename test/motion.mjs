@@ -4,6 +4,8 @@ import assert from "node:assert/strict";
 import { setTimeout as sleep } from "node:timers/promises";
 import { withTab } from "./support/chromium.mjs";
 
+const shift = 8;
+
 // Every painting fills the sky, so `fills` grows with each one.
 const countFills = `{
   window.fills = 0;
@@ -98,6 +100,12 @@ await withTab(async (tab) => {
       await tab.press("Escape");
       await pointer("mouseReleased", 50);
     },
+    "a forecast by the keyboard": async () => {
+      await tab.press("ArrowDown");
+      await tab.send("Input.dispatchKeyEvent", { type: "keyDown", key: "ArrowLeft", modifiers: shift });
+    },
+    "the end of that forecast": () =>
+      tab.send("Input.dispatchKeyEvent", { type: "keyUp", key: "ArrowLeft", modifiers: shift }),
     "another sky": async () => {
       await click("#skies");
       await click(".tile.evening");

@@ -19,7 +19,7 @@ claim never uses Scores.record except [saved.record_win]
 claim never uses Storage.set except [saved.record_win, saved.keep_game, saved.toggle_sound]
 
 view Page() {
-  <main class="game dark" on.keydown={keys.press(event)}>
+  <main class="game dark" on.keydown={keys.press(event)} on.keyup={keys.release(event)}>
     <Scenery/>
     <Menu/>
     <Intro/>

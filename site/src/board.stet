@@ -37,7 +37,7 @@ view Track(layer: Size) {
       event.width / F64(play.game.sky.columns.size),
     )}
     on.pointerup={play.let_go(event.id)}
-    on.pointercancel={if play.grip?.pointer == event.id { play.put_back() }}
+    on.pointercancel={play.put_back_if_held_by(:pointer(event.id))}
     on.contextmenu={play.put_back()}
   ></div>
 }

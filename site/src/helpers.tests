@@ -43,6 +43,16 @@ pub fn hold(tab: BrowserTab, number: Int, cells: F64) {
   tab.point_at(track(number), box.width / 2.0 + cells * cell_width, 20.0)
 }
 
+pub fn press_all(tab: BrowserTab, keys: Str) {
+  for key in keys.words() { tab.press(key) }
+}
+
+// Holds Shift and an arrow key, without letting go.
+pub fn peek(tab: BrowserTab, arrow: Str) {
+  tab.key_down("shift")
+  tab.key_down(arrow)
+}
+
 pub fn moves(tab: BrowserTab) -> Text { tab.texts(css("#moves")).join("") }
 
 // What the list of skies says of the stars.

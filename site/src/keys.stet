@@ -4,26 +4,32 @@ import widgets/shortcuts { Command, Listener }
 import ./play
 import ./rules/sky { Direction, Move }
 
-pub type Order = up | down | slide(Direction) | undo | restart | hint | put_back
+pub type Order = up | down | slide(Direction) | peek(Direction) | undo | restart | hint | put_back
 
 pub const commands: List<Command<Order>> = [
   Command { id: :up, label: "Choose the layer above", keys: "up" },
   Command { id: :down, label: "Choose the layer below", keys: "down" },
   Command { id: :slide(:left), label: "Slide it left", keys: "left" },
   Command { id: :slide(:right), label: "Slide it right", keys: "right" },
+  Command { id: :peek(:left), label: "Hold to forecast a slide left", keys: "shift+left" },
+  Command { id: :peek(:right), label: "Hold to forecast a slide right", keys: "shift+right" },
   Command { id: :undo, label: "Undo", keys: "z" },
   Command { id: :restart, label: "Restart", keys: "r" },
   Command { id: :hint, label: "Hint", keys: "h" },
-  Command { id: :put_back, label: "Cancel a drag", keys: "escape" },
+  Command { id: :put_back, label: "Cancel a drag or a forecast", keys: "escape" },
 ]
 
-// People try this without being told, so the help leaves it out.
-const usual_undo = Command<Order> { id: :undo, label: "Undo", keys: "mod+z" }
+// People press these without being told, so the help leaves them out.
+const unlisted: List<Command<Order>> = [
+  Command { id: :undo, label: "Undo", keys: "mod+z" },
+  // Shift is usually still down when a forecast is canceled.
+  Command { id: :put_back, label: "Cancel a forecast", keys: "shift+escape" },
+]
 
 var listener = Listener()
 
 fn order_for(edit keyboard: Listener, event: KeyEvent) -> Order? {
-  keyboard.press(KeyEvent { ..event, key: key_meant(event) }, commands + [usual_undo])
+  keyboard.press(KeyEvent { ..event, key: key_meant(event) }, commands + unlisted)
 }
 
 // A layout that has no Z or R goes by where an American keyboard has them.
@@ -44,7 +50,9 @@ pub fn press(event: KeyEvent) {
     :up => play.choose_layer(-1)
     :down => play.choose_layer(1)
     // A held key would spend every cloud before the player saw what had happened.
-    :slide(direction) => if not event.repeat { slide_chosen(direction) }
+    :slide(direction) => if not event.repeat { with_chosen(direction, move => play.slide(move)) }
+    // And it would bring back a forecast that had been ended.
+    :peek(direction) => if not event.repeat { with_chosen(direction, move => play.peek(move)) }
     :undo => play.take_back()
     :restart => play.start_over()
     :hint => play.ask_for_hint()
@@ -52,8 +60,13 @@ pub fn press(event: KeyEvent) {
   }
 }
 
+pub fn release(event: KeyEvent) {
+  if event.key == "ArrowLeft" { play.put_back_if_held_by(:arrow_key(:left)) }
+  if event.key == "ArrowRight" { play.put_back_if_held_by(:arrow_key(:right)) }
+}
+
 // The first key only shows which layer is chosen, so that no move is made blind.
-fn slide_chosen(direction: Direction) {
+fn with_chosen(direction: Direction, act: fn(Move)) {
   layer = play.chosen_layer else return play.choose_layer(0)
-  play.slide(Move { layer, direction })
+  act(Move { layer, direction })
 }

@@ -1,11 +1,7 @@
 import test_tabs { BrowserTab, css, role, wait }
-import ./helpers { choose, hold, layer, moves, open_game }
+import ./helpers { choose, hold, layer, moves, open_game, peek, press_all, slide }
 
 with test_tabs
-
-fn press_all(tab: BrowserTab, keys: Str) {
-  for key in keys.words() { tab.press(key) }
-}
 
 test "a level can be won and left with the keyboard alone" {
   tab = open_game()
@@ -78,6 +74,105 @@ test "once the game is over, the keys make no move and give no hint" {
   press_all(tab, "left h")
   expect moves(tab) == "1" and tab.count(css("#hint mark")) == 0
   expect tab.is_visible("1 move, and it can't be done in fewer.")
+}
+
+// The numbers of the layers that are held out of their places.
+fn held(tab: BrowserTab) -> List<Int> {
+  [1, 2, 3].filter(number => tab.count(css(".layer:nth-child({number}) .held")) == 1)
+}
+
+test "with no layer chosen, Shift and an arrow only choose the top one, however long they're held" {
+  tab = open_game()
+  peek(tab, "right")
+  tab.key_repeat("right")
+  expect tab.count(css(".layer:nth-child(1) .chosen")) == 1 and held(tab) == []
+  tab.key_up("right")
+  tab.key_down("right")
+  expect held(tab) == [1] and moves(tab) == "0"
+}
+
+test "a forecast ends on Escape, a loss of focus, or a change of sky or layer, and stays ended" {
+  set_time_limit(2m)
+  tab = open_game()
+  slide(tab, "2L")
+  tab.press("down")
+  peek(tab, "right")
+  expect held(tab) == [1]
+  (cause, moves_after) = each(
+    ("Escape", "1"),
+    ("another window", "1"),
+    ("another layer", "1"),
+    ("another sky", "0"),
+    ("Slide layer 2 left", "2"),
+    ("Undo", "0"),
+    ("Restart", "0"),
+  )
+
+  match cause {
+    "Escape" => tab.press("escape")
+    "another window" => {
+      tab.hide()
+      tab.show()
+    }
+    "another layer" => {
+      tab.key_up("shift")
+      tab.press("down")
+      tab.key_down("shift")
+    }
+    "another sky" => choose(tab, "Virga")
+    else => tab.click(cause)
+  }
+
+  expect held(tab) == []
+  tab.key_repeat("right")
+  expect held(tab) == []
+  tab.key_up("right")
+  expect moves(tab) == moves_after
+}
+
+test "a forecast lasts until its own arrow is let go, and never turns into a move" {
+  tab = open_game()
+  tab.press("down")
+  peek(tab, "left")
+  tab.key_down("right")
+  tab.key_up("left")
+  tab.key_up("shift")
+  tab.key_repeat("right")
+  press_all(tab, "up h")
+  expect held(tab) == [1]
+  tab.click("How to play")
+  tab.key_up("right")
+  expect held(tab) == [] and moves(tab) == "0"
+}
+
+test "a drag ends the keyboard's forecast, and no arrow's forecast disturbs a drag" {
+  tab = open_game()
+  tab.press("down")
+  peek(tab, "right")
+  hold(tab, 3, -1.0)
+  expect held(tab) == [3]
+  tab.key_up("right")
+  tab.key_down("left")
+  expect held(tab) == [3]
+  tab.key_up("shift")
+  tab.press("down")
+  tab.pointer_up()
+  expect held(tab) == [] and layer(tab, 3) == "damp, dry, damp, dry, dry"
+}
+
+test "there's no forecast once the game is over" {
+  tab = open_game()
+  tab.press("down")
+  slide(tab, each("3R", "1L 1L 1L"))
+  peek(tab, "left")
+  expect held(tab) == []
+}
+
+test "the help lists the forecast's keys" {
+  tab = open_game()
+  tab.click("How to play")
+  expect tab.has_text(css(".keys"), "Hold to forecast a slide left")
+    and tab.has_text(css(".keys"), "Hold to forecast a slide right")
 }
 
 fn order_of(key: Str, place: Char, ctrl: Bool = false) -> Order? {

@@ -1,9 +1,9 @@
 // The game that's being played, and what's moving on the screen because of it.
-import ./grip { Grip }
+import ./grip { Grip, Holder }
 import ./levels/campaign
 import ./levels/visit
 import ./rules/column { Drop }
-import ./rules/game { Game, Outcome }
+import ./rules/game { Outcome }
 import ./rules/level { Level }
 import ./rules/session { Session }
 import ./rules/sky { Move }
@@ -36,12 +36,10 @@ pub live is_over = @game.outcome() != :playing
 // The page keeps quiet about the end until the last drop has fallen.
 pub live shown_outcome: Outcome = if @turn is none { @game.outcome() } else { :playing }
 
-// Where each column's drops would fall if the layer that's held were let go.
-pub live forecast = showers_after(@game, @grip?.move())
+// Where each column's drops would fall if the layer that's held were moved.
+pub live forecast: List<List<Drop>> = @grip?.move().map(move => @game.forecast(move)) else []
 
-fn showers_after(take trial: Game, move: Move?) -> List<List<Drop>> {
-  trial.play(move else return []) else []
-}
+live is_dragging = @grip?.holder is some(:pointer(_))
 
 // `shift` is how far the layer has already been dragged.
 pub fn slide(move: Move, shift: F64 = 0.0) {
@@ -82,33 +80,51 @@ pub fn open(next: Level) {
 // The choice starts at the top layer, and stops at either end.
 pub fn choose_layer(step: Int) {
   layer = if @chosen_layer is some(current) { current + step } else { 0 }
+  before = @chosen_layer
   @chosen_layer = layer.clamp(0, @game.sky.layers - 1)
+  if @chosen_layer != before and not @is_dragging { put_back() }
 }
 
 pub fn ask_for_hint() { @session.ask_for_hint() }
 
-// Only one layer can be held at a time, so a second finger is ignored.
 pub fn grab(layer: Size, pointer: Int, x: F64) {
-  if @grip is none and not @is_over { @grip = Grip { layer, pointer, start_x: x } }
+  take_hold(Grip { layer, holder: :pointer(pointer), start_x: x })
+}
+
+// Holds a layer one cell over, for as long as an arrow key is down.
+pub fn peek(move: Move) {
+  shift = F64(move.direction.step)
+  take_hold(Grip { layer: move.layer, holder: :arrow_key(move.direction), shift })
+}
+
+// Only one layer can be held at a time. A key gives way, but a drag ignores keys and other fingers.
+fn take_hold(next: Grip) {
+  if @is_dragging or @is_over { return }
+  put_back()
+  @grip = next
 }
 
 pub fn pull(pointer: Int, x: F64, cell_width: F64) {
-  if edit @grip is some(held) and held.pointer == pointer { held.pull_to(x, cell_width) }
+  if edit @grip is some(held) and held.holder == :pointer(pointer) { held.pull_to(x, cell_width) }
 }
 
 pub fn let_go(pointer: Int) {
   held = @grip else return
-  if held.pointer != pointer { return }
+  if held.holder != :pointer(pointer) { return }
   if held.move() is some(move) { slide(move, shift: held.shift) } else { put_back() }
 }
 
-// Ends a drag without making a move.
+pub fn put_back_if_held_by(holder: Holder) {
+  if @grip?.holder == holder { put_back() }
+}
+
+// Lets go of the layer that's held, without making a move.
 pub fn put_back() {
   held = @grip.take() else return
   ease_in(held.layer, held.shift)
 }
 
-// A button that's let go while another window has the focus may never be reported.
+// A button or a key that's let go while another window has the focus may never be reported.
 task put_back_on_blur {
   loop {
     await Window.wait_for(["blur"])

@@ -2,6 +2,7 @@ import json
 import random { Rng }
 import test_tabs { BrowserTab, css }
 import ./helpers { ground, hold, open_game }
+import ./rules/game { Game }
 import ./rules/scores { Scores }
 import ./rules/sky { Direction }
 import ./words { describe_ground, describe_layer }
@@ -15,6 +16,7 @@ type Step =
   | click(Index, Direction)
   | drag(Index, Direction)
   | grab(Index)
+  | peek(Direction)
   | undo
   | restart
   | choose(Index)
@@ -68,7 +70,7 @@ fn Model.follow(edit self, step: Step) {
       @front = @behind
       @behind = before
     }
-    :grab(_) | :toggle_sound | :hint => {}
+    :grab(_) | :peek(_) | :toggle_sound | :hint => {}
   }
 
   if step is :choose(_) or (@front != before and step is not :reload | :switch_tab) {
@@ -90,6 +92,7 @@ fn perform(tab: BrowserTab, step: Step) {
       hold(tab, layer + 1, 0.2)
       tab.pointer_up()
     }
+    :peek(direction) => tab.press("shift+{direction.name}")
     :undo => tab.press("z")
     :restart => tab.press("r")
     :choose(index) => {
@@ -135,7 +138,7 @@ fn play_through(steps: [Step]) -> Map<Text, Int> {
 
 fn any_step(edit rng: Rng) -> Step {
   (index, direction) = (Index(rng.below(3)), Direction.all[rng.below(2)])
-  match rng.below(19) {
+  match rng.below(21) {
     0..=3 => :click(index, direction)
     4..=6 => :drag(index, direction)
     7 | 8 => :undo
@@ -145,6 +148,7 @@ fn any_step(edit rng: Rng) -> Step {
     12 => :toggle_sound
     13 => :hint
     14 | 15 => :switch_tab
+    16 | 17 => :peek(direction)
     else => :reload
   }
 }
@@ -173,8 +177,11 @@ test "the game that's kept is the last one chosen or changed, and no other step 
   set_time_limit(2m)
   _ = play_through([
     :choose(1), :click(0, :right), :switch_tab, :undo, :restart, :hint, :grab(0), :toggle_sound,
-    :reload, :click(1, :left), :switch_tab, :choose(1), :switch_tab, :reload, :restart,
-    :switch_tab, :reload, :choose(0), :click(2, :right), :switch_tab, :reload, :switch_tab, :undo,
-    :switch_tab, :reload, :click(2, :right), :choose(0), :reload,
+    :peek(:left), :peek(:left), :reload,
+    :click(1, :left), :switch_tab, :choose(1), :switch_tab, :reload,
+    :restart, :switch_tab, :reload,
+    :choose(0), :click(2, :right), :switch_tab, :reload,
+    :switch_tab, :undo, :switch_tab, :reload,
+    :click(2, :right), :choose(0), :reload,
   ])
 }

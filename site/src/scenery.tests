@@ -1,6 +1,6 @@
 // These tests read the picture back from the canvas's pixels.
 import test_tabs { BoundingBox, BrowserTab, TestColor, css, wait }
-import ./helpers { choose, hold, open_game, slide }
+import ./helpers { choose, hold, layer, moves, open_game, peek, press_all, slide }
 
 with test_tabs
 
@@ -115,6 +115,45 @@ test "the forecast marks where each drop would stop, in red on the hay" {
   wait(400ms)
   expect is_red(picture.ground_color(1.0, 5.0, -20.0))
     and is_drop(picture.ground_color(3.0, 5.0, -20.0))
+}
+
+// Where the forecast's drops are drawn, as a column and a layer from 1. The ground is the last
+// layer.
+fn Picture.stops(self) -> List<(Int, Int)> {
+  var stops = List<(Int, Int)>()
+  for x in 0..@columns {
+    for y in 1..@layers {
+      if is_drop(@color(F64(x), F64(y), 5.0, 2.0)) { stops.push((x + 1, y + 1)) }
+    }
+
+    if is_drop(@ground_color(F64(x), 5.0, -20.0)) { stops.push((x + 1, @layers + 1)) }
+  }
+
+  stops
+}
+
+test "Shift and an arrow show the layer slid and where its rain would stop, and make no move" {
+  picture = open_picture("First Drop", 5, 3)
+  tab = picture.tab
+  press_all(tab, "down down down")
+  peek(tab, "right")
+  wait(400ms)
+  expect picture.row(2) == ". . ~ . ." and picture.stops() == [(3, 4)] and moves(tab) == "0"
+  tab.key_up("right")
+  tab.key_down("left")
+  wait(400ms)
+
+  // The forecast's drop lies over the third cell, so that one can't be read.
+  expect picture.row(2).starts_with("~ . ") and picture.row(2).ends_with(" . .")
+  expect picture.stops() == [(3, 3)]
+  tab.key_up("left")
+  tab.key_up("shift")
+  wait(600ms)
+  expect picture.row(2) == ". ~ . . ." and picture.stops() == [] and moves(tab) == "0"
+  expect layer(tab, 3) == "dry, damp, dry, dry, dry"
+  tab.press("right")
+  wait(2s)
+  expect tab.is_visible("1 move, and it can't be done in fewer.")
 }
 
 test "a drop is seen to fall down its own column before the garden gets it" {

@@ -10,7 +10,7 @@ pub const levels: List<Level> = morning.levels + afternoon.levels + evening.leve
 // Returns none for the last level, and for one that isn't in the list.
 pub fn after(level: Level) -> Level? { levels.get((try levels.find(level)) + 1) }
 
-// Where a visit starts if it has no game to go back to. That's the first level if all have been won.
+// Where a visit with no game to go back to starts. That's the first level if all have been won.
 pub fn first_unwon(scores: Scores) -> Level {
   claim any at, level in levels {
     result == level

@@ -17,7 +17,7 @@ pub data Scene {
   // The move that's playing out, if any, and how many seconds it has run for.
   turn: Turn?,
   turn_time: F64,
-  // The drops that would fall in each column, if the layer that's held were let go.
+  // The drops that would fall in each column, if the layer that's held were moved.
   forecast: List<List<Drop>>,
   // How far each layer is drawn to the right of its place, in cells.
   shifts: List<F64>,

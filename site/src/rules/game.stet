@@ -1,5 +1,5 @@
 // A game is a sky and the moves that led to it. This file says when it's won or lost.
-import ./column { Column, Drop }
+import ./column { Column, Drop, is_shower }
 import ./position { Position, position_of }
 import ./proofs/showers { follows_position }
 import ./sky { Move, Sky, has_rained }
@@ -31,6 +31,19 @@ pub fn Game.play(edit self, move: Move) -> List<List<Drop>>? {
   showers = @sky.play(move)
   proof follows_position(old @sky, move, showers, @sky)
   showers
+}
+
+// Where each column's drops would stop after a move. There are none if it would be refused.
+pub fn Game.forecast(self, move: Move) -> List<List<Drop>> {
+  claim if @position().allows(move) {
+    result.size == @sky.columns.size
+      and every x, before in @sky.slid(move).columns { is_shower(before.air, result[x]) }
+  } else {
+    result.is_empty()
+  }
+
+  var trial = copy self
+  trial.play(move) else []
 }
 
 // The game that these further moves lead to. Any that are refused are left out.
