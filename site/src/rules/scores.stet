@@ -19,11 +19,30 @@ data Entries is Json { best: Map<Text, RawJson> = Map() }
 // Returns none if the text isn't a list of scores. An entry that isn't a whole number is left out.
 pub fn read_scores(text: Str) -> Scores? {
   claim if json.try_decode<Scores>(text) is some(intact) { result == intact }
+  claim if json.try_decode<Scores>(text) is none {
+    if json.try_decode<Entries>(text) is some(entries) {
+      result is some(scores) and every title: Text {
+        scores.best.get(title)
+          == if entries.best.get(title) is some(entry) { whole_number(entry.text()) } else { none }
+      }
+    } else {
+      result is none
+    }
+  }
 
   if json.try_decode<Scores>(text) is some(intact) { return intact }
   entries = try json.try_decode<Entries>(text)
   var scores = Scores()
   for title, entry in entries.best {
+    invariant every other: Text {
+      scores.best.get(other)
+        == if not _rest.has(other) and entries.best.get(other) is some(done) {
+          whole_number(done.text())
+        } else {
+          none
+        }
+    }
+
     if whole_number(entry.text()) is some(moves) { scores.best[title] = moves }
   }
 
