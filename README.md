@@ -14,6 +14,7 @@ It's written in Stet, whose pages are experimental. It has only been tried in Ch
     stet run --watch    # serves the page, and prints its address
     stet prove          # proves the claims
     stet test           # runs the tests, which need Node 22.15 or later, and Chromium
+    stet test --scripts # also runs those in test/, which drive the built page in Chromium
     stet release        # writes the site to site/dist
 
 ## The rules
@@ -64,7 +65,8 @@ and at the next win that text is kept under "scores.unread".
   it has ended, the arrow has to be pressed again.
 
 **Other keyboard layouts.** A key that types a Latin letter goes by that letter. One that types any
-other letter, or a vowel or tone mark as in Thai, goes by its place on an American keyboard.
+other letter, or a vowel or tone mark as in Thai, goes by its place on an American keyboard. With
+Ctrl, a letter such as é or ž goes by its place too.
 
 **With reduced motion,** the clouds are still, the hinted arrow is lit steadily, and the canvas is
 painted only while its picture changes. A move's rain still falls, since it shows what happened.
@@ -90,13 +92,23 @@ These hold for a sky of any size, and the claims are in site/src/rules.
   drags, Undo, Restart and changes of level led to it, and any hint that's showing is true of it. A
   move adds just that move, Undo takes off just the last, Restart takes off all, and a hint changes
   none. Which of those a click, a key or a drag asks for is only tested.
-- **Only a win records a score.** It's that game's count of moves, under that level's title. The
-  lower of the old and new counts is kept, and other titles' scores are left alone. Only that and
-  the sound switch save anything. What they put in the browser is only tested: that every win is
-  added to the scores already there, and that the switch leaves those alone. So is that no two
-  levels share a title. Scores that are read back from the browser are taken on trust.
+- **A game that comes back** is its level's start with just the kept moves played, and has no hint.
+  It comes back if the rules allow every move and it wasn't won, and otherwise the first unwon level
+  opens with no moves. The level has the kept title, but finding it by that title is only tested. So
+  are when a game is kept, and its trip through the browser's storage.
+- **A forecast** has just the drops that its move would let fall, each stopping where rule 3 says,
+  and none for a move that would be refused. Working it out can't change the game. Which move a key
+  or a drag forecasts, and that holding a layer makes no move, are only tested.
+- **Only a win records a score,** and only as a move is made, so a game's coming back records none.
+  It's that game's count of moves, under that level's title. The lower of the old and new counts is
+  kept, and other titles' scores are left alone. Only that, keeping the game and the sound switch
+  save anything. What they put in the browser is only tested: that every win is added to the scores
+  already there, and that the other two leave those alone. So is that no two levels share a title.
+- **Saved scores** that can be read as a whole are read unchanged. Otherwise each title gets what its
+  own entry reads as, whatever the others hold. Telling a whole number from anything else is only
+  tested.
 - **Stars** follow from the best count of moves and par, as above. Finding the first level that has
-  no score is proved too, and that a visit opens on it is only tested.
+  no score is proved too.
 
 The proofs are about calls that don't panic, and a level's start is whatever its chart is read as.
 The claims on which code may save a score are in app.stet and saved.stet, and rest on Stet's
@@ -107,11 +119,15 @@ experimental model of a page.
 - **The eighteen levels' pars.** A test compares every one with the proved solver. "It can't be done
   in fewer" rests on that, and it's proved that no game beats a par that's right.
 - **Reading a level** from its chart.
-- **What the page says and does.** Mixes of clicks, drags, Undo, Restart, changes of level and
-  reloads are compared with a plain model, step by step, with the scores that they save.
+- **What the page says and does.** Mixes of clicks, drags, forecasts, Undo, Restart, changes of
+  level and reloads in two tabs are compared with a plain model, step by step, with the scores that
+  they save. Other tests play with storage full, and with it blocked.
 - **The picture.** Tests read cells, clouds' drops, gardens, hay and the forecast back from the
   canvas's pixels. Others check that the animation ends on the sky that the rules gave.
 - **The controls:** dragging, interrupted touches, two fingers, keys, Undo, reloads and two tabs.
+  Other layouts are tested with the key events that they'd send, and not with a real keyboard.
+- **Reduced motion.** After each kind of change, the painting stops, and leaves just what a fresh
+  painting would. The page still looks for a change in every frame.
 - **The layout.** On every level, and for every kind of ending, no part of the page covers another
   or runs off the side. That's measured in twelve windows, from 320 by 256 to 1280 by 800.
 
@@ -125,7 +141,7 @@ for screen readers, but hasn't been tried with one.
 | rules/ | The rules, the solver, the session and the scores, with no vars or views |
 | rules/position.stet | The game as mathematics, in which the claims about winning are written |
 | rules/proofs/ | The lemmas behind those claims, which a reader can skip |
-| levels/ | The eighteen levels, and the maker of the daily one |
+| levels/ | The eighteen levels, the maker of the daily one, and which a visit opens on |
 | play.stet, saved.stet | The game in hand, and what's kept between visits |
 | turn.stet, tune.stet | When each part of a move is seen and heard |
 | paint/, scenery.stet | The drawings, and the canvas that they're painted on |
