@@ -51,9 +51,10 @@ only the cold kind makes clouds.
 - One tab never changes the game that's open in another. If storage is full or blocked, play goes
   on, and only a win or the sound switch brings a notice that it wasn't saved.
 
-**Saved scores** are read one by one. A whole number is taken on trust, even under par, and any other
-entry is ignored by itself. If the text isn't a list of scores at all, the stars start from nothing,
-and at the next win that text is kept under "scores.unread".
+**Saved scores** are read one by one. A whole number is taken on trust, even under par, and any
+other entry is ignored by itself. A number in quotes counts only if it's too long for JavaScript to
+hold. If the text isn't a list of scores at all, the stars start from nothing, and at the next win
+that text is kept under "scores.unread".
 
 **A forecast** shows just where a move's drops would stop, and changes nothing in the game.
 

@@ -28,7 +28,14 @@ test "each level keeps its own best win, in the form that browsers already hold"
   expect json.encode(scores) == `{"best":{"A":2,"B":1}}`
 }
 
-type Entry = whole(Int) | half_over(i32) | quoted(i32) | listed(i32) | other(json.Sample)
+type Entry = whole(Int) | half_over(i32) | quoted(Int) | listed(i32) | other(json.Sample)
+
+// JSON often quotes a number that JavaScript would round, and such a score has always earned stars.
+fn long_number_in_quotes(value: Str) -> Int? {
+  number = try value.replace("\"", "").to_int()
+  is_rounded = number >= 1 << 53 or number <= -(1 << 53)
+  if is_rounded and value == "\"{number}\"" { number } else { none }
+}
 
 test "each saved score is read by itself, whatever is saved beside it" (entries: List<Entry>) {
   var members = List<Text>(), expected = Map<Text, Int>()
@@ -44,6 +51,7 @@ test "each saved score is read by itself, whatever is saved beside it" (entries:
 
     members.push("\"{title}\":{value}")
     if entry is :whole(moves) { expected[title] = moves }
+    if long_number_in_quotes(value) is some(moves) { expected[title] = moves }
   }
 
   expect read_scores("\{\"best\":\{{members.join(",")}\}\}")?.best == expected
@@ -61,6 +69,7 @@ test "a whole number is taken on trust, however it's written" {
     ("3.0", 3),
     ("1e1", 10),
     ("9007199254740993", 9007199254740993),
+    (`"9022036857758070"`, 9022036857758070),
     ("99999999999999999999", Int.max_value()),
   )
 
