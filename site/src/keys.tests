@@ -201,9 +201,11 @@ test "a Latin letter does the same in every place, and other keys aren't taken f
   for place in places.chars {
     expect ["z", "Z", "r", "h"].map(key => order_of(key, place))
       == [some(:undo), some(:undo), some(:restart), some(:hint)]
-    expect order_of("z", place, ctrl: true) == :undo and order_of("y", place, ctrl: true) is none
-    for key in "y w é ž ß ı ă ệ ə ª ; ' 7 ٣ § ، \u{301} Dead Process".words() {
-      expect order_of(key, place) is none
+    expect order_of("z", place, ctrl: true) == :undo
+    for key in "y w à é ž ß ı ă ệ ə ª".words() {
+      expect order_of(key, place) is none and order_of(key, place, ctrl: true) is none
     }
+
+    for key in "; ' 7 ٣ § ، \u{301} Dead Process".words() { expect order_of(key, place) is none }
   }
 }
