@@ -33,8 +33,8 @@ It's written in Stet, whose pages are experimental. It has only been tried in Ch
 Par is the fewest moves that win. It earns three stars, one move more earns two, and any other win
 earns one. Hints and Undo cost nothing.
 
-A cell that's damp after one drop could never gather a second. So there are two kinds of dry air, and
-only the cold kind makes clouds.
+A cell that's damp after one drop could never gather a second. So there are two kinds of dry air,
+and only the cold kind makes clouds.
 
 ## What the page does
 
@@ -66,15 +66,14 @@ that text is kept under "scores.unread".
   it has ended, the arrow has to be pressed again.
 
 **Other keyboard layouts.** A key that types a Latin letter goes by that letter. One that types any
-other letter, or a vowel or tone mark as in Thai, goes by its place on an American keyboard. With
-Ctrl, a letter such as é or ž goes by its place too.
+other letter, or a vowel or tone mark as in Thai, goes by its place on an American keyboard.
 
 **With reduced motion,** the clouds are still, the hinted arrow is lit steadily, and the canvas is
 painted only while its picture changes. A move's rain still falls, since it shows what happened.
 
 ## What's proved
 
-These hold for a sky of any size, and the claims are in site/src/rules.
+These hold for a sky of any size, and the claims are in site/src/rules and site/src/levels.
 
 - Every move follows rules 1 to 6: which cells slide, which clouds rain, in what order, where each
   drop stops, and what every cell and plot holds afterward.

@@ -29,13 +29,17 @@ const unlisted: List<Command<Order>> = [
 var listener = Listener()
 
 fn order_for(edit keyboard: Listener, event: KeyEvent) -> Order? {
-  keyboard.press(KeyEvent { ..event, key: key_meant(event) }, commands + unlisted)
+  keyboard.press(as_meant(event), commands + unlisted)
 }
 
 // A layout that has no Z or R goes by where an American keyboard has them.
-fn key_meant(event: KeyEvent) -> Text {
-  place = event.code.strip_prefix("Key") else return event.key
-  if event.key.chars.any(typed => is_non_latin_letter(typed)) { place } else { event.key }
+fn as_meant(event: KeyEvent) -> KeyEvent {
+  place = event.code.strip_prefix("Key") else return event
+  if event.key.chars.any(is_non_latin_letter) { return KeyEvent { ..event, key: place } }
+
+  // The listener would go by the place of a letter such as é, if Ctrl were down.
+  is_latin_letter = event.key.chars.list() is [typed] and unicode.script(typed) == :latin
+  if is_latin_letter { KeyEvent { ..event, code: "" } } else { event }
 }
 
 // Scripts such as Thai and Devanagari write vowels as marks, which have keys like any letter.
