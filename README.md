@@ -95,7 +95,7 @@ These hold for a sky of any size, and the claims are in site/src/rules and site/
 - **A game that comes back** is its level's start with just the kept moves played, and has no hint.
   It comes back if the rules allow every move and it wasn't won, and otherwise the first unwon level
   opens with no moves. The level has the kept title, but finding it by that title is only tested. So
-  are when a game is kept, and its trip through the browser's storage.
+  are when a game is kept, its trip through the browser's storage, and that the page opens on it.
 - **A forecast** has just the drops that its move would let fall, each stopping where rule 3 says,
   and none for a move that would be refused. Working it out can't change the game. Which move a key
   or a drag forecasts, and that holding a layer makes no move, are only tested.
@@ -104,9 +104,9 @@ These hold for a sky of any size, and the claims are in site/src/rules and site/
   kept, and other titles' scores are left alone. Only that, keeping the game and the sound switch
   save anything. What they put in the browser is only tested: that every win is added to the scores
   already there, and that the other two leave those alone. So is that no two levels share a title.
-- **Saved scores** that can be read as a whole are read unchanged. Otherwise each title gets what its
-  own entry reads as, whatever the others hold. Telling a whole number from anything else is only
-  tested.
+- **Saved scores** that can be read as a whole are read unchanged. Otherwise each title gets what
+  its own entry reads as, whatever the others hold. Telling a whole number from anything else is
+  only tested, and so is that the page reads its scores this way.
 - **Stars** follow from the best count of moves and par, as above. Finding the first level that has
   no score is proved too.
 
