@@ -2,7 +2,8 @@
 
 A puzzle on a canvas. Over a dry plain, rain vanishes before it reaches the ground. Slide the layers
 of the sky to build a staircase of damp air, water the gardens in as few moves as you can, and keep
-the hay dry. There are eighteen levels, and a new one is made for each day.
+the hay dry. There are eighteen levels, and a new one is made for each day. You can make your own
+too, and send it to a friend as a link.
 
 Drag a layer sideways, or click the arrows at its ends. While you drag, dotted lines show where the
 drops would fall. On a keyboard, ↑ and ↓ choose a layer, ← and → slide it, Z undoes, R restarts and
@@ -70,6 +71,63 @@ other letter, or a vowel or tone mark as in Thai, goes by its place on an Americ
 
 **With reduced motion,** the clouds are still, the hinted arrow is lit steadily, and the canvas is
 painted only while its picture changes. A move's rain still falls, since it shows what happened.
+
+## Made skies
+
+**The maker** is under "Make a sky", in the list of skies. Choose a piece of air and a piece of
+ground, and press a cell to put one there. On a keyboard, the arrows move among the cells, Enter
+places the chosen piece, and Z undoes. Typing a piece's mark, from the table below, places it too.
+
+- A sky has 3 to 6 columns, which come and go at the right, and 2 to 5 layers, which come and go at
+  the bottom. New ones are dry air and sand. The draft begins as five columns and three layers.
+- A name is up to 30 characters, trimmed, and a blank one is "A Nameless Sky". A character is a
+  Unicode code point, so 🌧 is one and a flag is two. The field drops whatever is past the thirtieth.
+- Undo takes back placing, resizing and copying, until the page is reloaded or another tab changes
+  the draft. It leaves the name alone, except that undoing a copy brings back the earlier name.
+- The browser keeps one draft. Editing it changes no game or star.
+
+**The verdict** is the first of these that applies: "It needs a garden.", "It needs a cloud.", "It's
+too big to check.", "It can't be won." or "Par N." Only a sky with a par can be played or shared.
+
+**A sky is too big if play can reach more than 20,000 positions in it.** That counts the start, and
+each other position that's still open and has enough water left for its gardens. Positions that
+differ only in their puddles, or in a garden's spare drops, count once. They all count even if the
+sky can be won in one move, since a hint may have to search any of them. The largest of the eighteen
+has 6,448. No verdict, link or hint may take more than two seconds.
+
+**Playing.** "Play" opens the sky as choosing it from the list would. Its par is worked out afresh
+whenever it's opened or comes back, and is never read from a link or from what's saved.
+
+- Two made skies with the same cells and ground are one sky, with one entry, one score and the name
+  that it was last opened under. A game in it carries on under a new name.
+- A made sky is never one of the eighteen or a daily one, and its stars aren't among the 54.
+
+**A link** is the page's address, a `#`, and then JSON such as this, as base64url with no padding:
+
+    {"name":"A Nameless Sky","chart":"..5..\n.....\n.....\n_H1H_"}
+
+The name is trimmed and isn't blank. The chart has a line for each layer and then the ground, with
+no spaces.
+
+| Air | | Ground | |
+|-|-|-|-|
+| `.` `~` | dry, damp | `_` | sand |
+| `o` `*` | cold, cold with a drop | `H` | hay |
+| `1` to `9` | a cloud | `1` to `3` | a garden |
+
+- Opening one plays its sky and leaves the draft alone. A kept game in that sky carries on, unless
+  it's won or lost, and any other is replaced. The link then leaves the address bar, so a reload
+  follows the kept game.
+- Anything else after the `#`, or a sky that has no par, brings "That link isn't a sky that can be
+  played." The visit opens as usual, and nothing saved changes.
+
+**"Your skies"** lists each made sky that's been opened, the latest first. A kept game's coming back
+doesn't count as opening it.
+
+- Removing one keeps its score, and any game in it.
+- A saved entry that can't be read is ignored by itself. Its stars go by the par that was saved with
+  it, but it's checked again before it's played or shared.
+- With storage full or blocked, making, playing and sharing go on, with no notice.
 
 ## What's proved
 
