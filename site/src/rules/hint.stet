@@ -3,7 +3,7 @@ import ./game { Game }
 import ./position { Position }
 import ./proofs/routes { starts_with_first, wins_from_start }
 import ./sky { Move }
-import ./solver { shortest_route }
+import ./solver { DeadEnds, shortest_route_past }
 
 // A hint is the first move of a shortest win, or else the fewest moves to undo before there is one.
 pub type Hint = slide(move: Move, moves_to_win: Size) | go_back(moves: Size)
@@ -15,11 +15,13 @@ pub fn hint_for(start: Game, moves: [Move]) -> Hint? {
     == (start.position().after_all(moves).is_won() or start.position().is_hopeless())
   claim terminates
 
+  // However far back it has to go, it does about the work of one search of the whole level.
+  var dead_ends = DeadEnds()
   for undone in 0..moves.size + 1 {
     invariant every fewer in 0..undone { before_last(start.position(), moves, fewer).is_hopeless() }
 
     game = start.after_all(moves[..moves.size - undone])
-    route = shortest_route(game) else continue
+    route = shortest_route_past(game, edit dead_ends) else continue
     proof wins_from_start(start.position(), moves[..moves.size - undone], route.size)
     proof if not route.is_empty() { starts_with_first(game.position(), route) }
     return if undone > 0 { :go_back(undone) } else { :slide(try route.first(), route.size) }

@@ -10,9 +10,28 @@ import ./proofs/search {
 import ./proofs/water { height_of_water, short_is_hopeless, spare_water }
 import ./sky { Direction, Move, Sky }
 
-// Returns none if the game can't be won from here. The search is breadth first. It ends because
-// every move brings some water lower, and nothing ever lifts any.
+// The fingerprints of skies that can't be won, which one search passes on to the next.
+pub type DeadEnds { fingerprints: Set<List<Int>> = Set() }
+  claim every key in @fingerprints { covers_key([], [], key) }
+
+pub fn DeadEnds.new() -> DeadEnds { DeadEnds {} }
+
+// Returns none if the game can't be won from here.
 pub fn shortest_route(start: Game) -> List<Move>? {
+  claim (result is none) == start.position().is_hopeless()
+  claim terminates
+  claim if result is some(route) {
+    start.position().after_all(route).is_won() and start.position().takes(route.size)
+  }
+
+  var dead_ends = DeadEnds()
+  shortest_route_past(start, edit dead_ends)
+}
+
+// The same, but it skips the dead ends. If it finds no route, all that it met are added to them,
+// and otherwise they're forgotten. The search is breadth first. It ends because every move brings
+// some water lower, and nothing ever lifts any.
+pub fn shortest_route_past(start: Game, edit dead_ends: DeadEnds) -> List<Move>? {
   claim (result is none) == start.position().is_hopeless()
   claim terminates
   claim if result is some(route) {
@@ -22,7 +41,7 @@ pub fn shortest_route(start: Game) -> List<Move>? {
   if start.outcome() == :watered { return [] }
 
   moves = all_moves(start.sky)
-  var seen = Set<List<Int>>(), frontier: List<Game> = [start]
+  var seen = replace(edit dead_ends.fingerprints, Set()), frontier: List<Game> = [start]
   spec var depth = 0
   while not frontier.is_empty() {
     invariant depth >= 0 and are_reached(start, frontier, depth)
@@ -67,6 +86,24 @@ pub fn shortest_route(start: Game) -> List<Move>? {
     proof moves_on(start, frontier, next, moves, depth)
     frontier = next
     spec depth += 1
+  }
+
+  dead_ends.fingerprints = seen
+  none
+}
+
+// How many different skies the search could meet, from this game or any that follows it. Returns
+// none as soon as that's over the limit.
+pub fn count_positions(start: Game, limit: Size) -> Size? {
+  moves = all_moves(start.sky)
+  var seen = Set.of([fingerprint(start.sky)]), waiting: List<Game> = [start]
+  while seen.size <= limit {
+    reached = waiting.pop() else return seen.size
+    for move in moves {
+      var game = copy reached
+      if game.play(move) is none or game.outcome() != :playing { continue }
+      if has_enough_water(game.sky) and seen.add(fingerprint(game.sky)) { waiting.push(game) }
+    }
   }
 
   none

@@ -75,3 +75,27 @@ test "it tells apart skies that differ only in the drops that a cell holds" {
 
   expect game.outcome() == :watered
 }
+
+test "the count of positions takes in the start, and stops just past its limit" {
+  // With two drops left, the cloud is over the middle column. With one, it is back over the first.
+  game = Game(sky_of("3 . . / _ _ 1"))
+  expect count_positions(game, 3) == 3 and count_positions(game, 2) is none
+}
+
+test "searches that share dead ends agree with fresh ones, and meet only what was counted" {
+  var rng = random.new(each(0..100))
+  columns = List.filled_by(4, _ => Column {
+    air: List.filled_by(3, _ => cells[rng.below(cells.size)]),
+    plot: plots[rng.below(plots.size)],
+  })
+
+  start = Game(Sky.of(columns) else panic("not a sky"))
+  positions = count_positions(start, 100_000) else panic("too many")
+  moves = List.filled_by(5, _ => all_moves(start.sky)[rng.below(6)])
+  var dead_ends = DeadEnds()
+  for played in reverse 0..=moves.size {
+    game = start.after_all(moves[..played])
+    expect shortest_route_past(game, edit dead_ends)?.size == shortest_route(game)?.size
+    expect dead_ends.fingerprints.size < positions
+  }
+}
