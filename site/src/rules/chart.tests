@@ -11,3 +11,11 @@ test "each mark is read into its place" {
 test "a chart that's empty, ragged or has a strange mark is refused" {
   expect read_sky(each("", "1 .\n_", "1\n_ _", "0\n_", "x\n_", ".\n4", ".\n~")) is none
 }
+
+test "any sky reads back from the chart that's written for it" (
+  drawn: List<(Cell, Cell, Cell, Plot)>,
+) {
+  columns = drawn.map(it => Column { air: [it.0, it.1, it.2], plot: it.3 })
+  sky = Sky.of(columns) else return
+  expect read_sky(write_chart(sky)) == sky
+}

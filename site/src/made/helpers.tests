@@ -1,0 +1,9 @@
+import ./grid { Grid }
+
+// The ticket's sky A, whose par is 4.
+pub const sky_a = ". . 5 . . / . . . . . / . . . . . / _ H 1 H _"
+
+// A chart as the maker writes it, from one that's on a line with slashes between its rows.
+pub fn chart_of(rows: Str) -> Text { rows.replace(" ", "").replace("/", "\n") }
+
+pub fn grid_of(rows: Str) -> Grid { Grid.read(chart_of(rows)) else panic("not a grid") }
