@@ -68,6 +68,8 @@ pub fn start_over() {
 
 // A game that's still going on in this level carries on, and becomes the one that's kept.
 pub fn open(next: Level) {
+  require not next.is_made
+
   if next != @level or @is_over {
     @session = Session(next)
     @chosen_layer = none

@@ -14,10 +14,10 @@ pub fn after(level: Level) -> Level? { levels.get((try levels.find(level)) + 1) 
 pub fn first_unwon(scores: Scores) -> Level {
   claim any at, level in levels {
     result == level
-      and if scores.best.has(level.title) {
-        at == 0 and every other in levels { scores.best.has(other.title) }
+      and if scores.best.has(level.id()) {
+        at == 0 and every other in levels { scores.best.has(other.id()) }
       } else {
-        every earlier in levels[..at] { scores.best.has(earlier.title) }
+        every earlier in levels[..at] { scores.best.has(earlier.id()) }
       }
   }
 

@@ -1,5 +1,6 @@
 // The game that's kept between visits, and what a visit opens on.
 import json { Json }
+import ../made/design { Design }
 import ../rules/level { Level }
 import ../rules/scores { Scores }
 import ../rules/session { Session }
@@ -7,19 +8,28 @@ import ../rules/sky { Move }
 import ./campaign
 import ./daily { daily_level, date_in_title }
 
-// The sky itself isn't kept, so whatever is read back has to be played by the rules.
-pub data KeptGame is Json { title: Text, moves: List<Move> }
+// The sky as it stands isn't kept, so whatever is read back has to be played by the rules. Only a
+// made level has a `chart`, which is its start.
+pub data KeptGame is Json { title: Text, moves: List<Move>, chart: Text? = none }
 
 pub fn KeptGame.of(session: Session) -> KeptGame {
   claim result.title == session.level.title and result.moves == session.game.moves
+  claim result.chart == if session.level.is_made { some(session.level.chart) } else { none }
 
-  KeptGame { title: session.level.title, moves: session.game.moves }
+  chart = if session.level.is_made { some(session.level.chart) } else { none }
+  KeptGame { title: session.level.title, moves: session.game.moves, chart }
+}
+
+fn KeptGame.level(self) -> Level? {
+  claim if result is some(level) {
+    level.title == @title and @chart == if level.is_made { some(level.chart) } else { none }
+  }
+
+  if @chart is some(chart) { Design { name: @title, chart }.level() } else { level_titled(@title) }
 }
 
 pub fn opening(kept: KeptGame?, scores: Scores) -> Session {
-  claim if kept is some(game)
-      and level_titled(game.title) is some(level)
-      and level.can_resume(game.moves) {
+  claim if kept is some(game) and game.level() is some(level) and level.can_resume(game.moves) {
     result.level == level and result.game.moves == game.moves
   } else {
     result.level == campaign.first_unwon(scores) and result.game.moves.is_empty()
@@ -30,7 +40,7 @@ pub fn opening(kept: KeptGame?, scores: Scores) -> Session {
   // A visit can't open on a win that nobody has just played.
   claim result.game.moves.is_empty() or not result.game.position().is_won()
 
-  if kept is some(game) and level_titled(game.title) is some(level) {
+  if kept is some(game) and game.level() is some(level) {
     if Session.resumed(level, game.moves) is some(session) { return session }
   }
 

@@ -1,4 +1,5 @@
 import time { Date }
+import ../made/helpers as made { chart_of, made_level, sky_a }
 import ../rules/helpers { left, right }
 import ../rules/sky { Direction }
 
@@ -41,4 +42,16 @@ test "a title that no sky has, a win and a refused move each open the first unwo
 
   scores = json.decode<Scores>(`{"best":{"First Drop":1}}`)
   expect opening(kept, scores) == Session(campaign.levels[1])
+}
+
+test "a game in a made sky comes back, even under the name of another" {
+  var session = Session(made_level(each("First Drop", "Sky of 2027-03-01", "雨"), sky_a))
+  _ = session.play(left(0))
+  expect reopened(session) == session
+}
+
+test "a kept sky that has no par opens the first unwon one, and not the one of its name" {
+  chart = each("", chart_of(sky_a).replace("5", "3"), chart_of(sky_a).replace("\n", "..\n") + "__")
+  kept = KeptGame { title: "Virga", moves: [], chart }
+  expect opening(kept, Scores()) == Session(campaign.levels[0])
 }

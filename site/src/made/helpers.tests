@@ -1,3 +1,5 @@
+import ../rules/level { Level }
+import ./design { Design }
 import ./grid { Grid }
 
 // The ticket's sky A, whose par is 4.
@@ -7,3 +9,7 @@ pub const sky_a = ". . 5 . . / . . . . . / . . . . . / _ H 1 H _"
 pub fn chart_of(rows: Str) -> Text { rows.replace(" ", "").replace("/", "\n") }
 
 pub fn grid_of(rows: Str) -> Grid { Grid.read(chart_of(rows)) else panic("not a grid") }
+
+pub fn made_level(name: Str, rows: Str) -> Level {
+  Design { name, chart: chart_of(rows) }.level() else panic("it can't be played")
+}

@@ -10,9 +10,23 @@ pub table Hour | title: Str {
   evening      | "Evening"
 }
 
-// `par` is the fewest moves that win. Best scores are saved by title, so a new chart needs a new
-// one.
-pub data Level { title: Text, note: Text, hour: Hour, par: Size, chart: Text }
+// `par` is the fewest moves that win. Unless a player made the level, its best score is saved by
+// its title, so a new chart needs a new one.
+pub data Level {
+  title: Text,
+  note: Text,
+  hour: Hour,
+  par: Size,
+  chart: Text,
+  is_made: Bool = false,
+} where is_made or not title.starts_with("made:")
+
+// What tells one level from another, and what its score is saved under.
+pub fn Level.id(self) -> Text {
+  if @is_made { made_id(@chart) } else { @title }
+}
+
+pub fn made_id(chart: Str) -> Text { "made:{chart}" }
 
 pub fn Level.start(self) -> Game {
   claim read_sky(@chart) == result.sky and result.moves.is_empty()
@@ -32,9 +46,11 @@ pub spec fn Level.can_resume(self, moves: [Move]) -> Bool {
     and not position_of(sky).after_all(moves).is_won()
 }
 
-pub fn Level.stars_for(self, moves: Int) -> Int {
-  claim 1 <= result <= 3
-  claim (result == 3) == (moves <= @par) and (result == 2) == (moves == @par + 1)
+pub fn Level.stars_for(self, moves: Int) -> Int { stars_at_par(@par, moves) }
 
-  if moves <= @par { 3 } else if moves == @par + 1 { 2 } else { 1 }
+pub fn stars_at_par(par: Size, moves: Int) -> Int {
+  claim 1 <= result <= 3
+  claim (result == 3) == (moves <= par) and (result == 2) == (moves == par + 1)
+
+  if moves <= par { 3 } else if moves == par + 1 { 2 } else { 1 }
 }

@@ -1,4 +1,4 @@
-// The fewest moves in which the player has won each level, by its title.
+// The fewest moves in which the player has won each level, by its id.
 import json { Json, RawJson }
 import ./level { Level }
 import ./session { Session }
@@ -59,24 +59,34 @@ fn whole_number(text: Str) -> Int? {
 
 // Keeps the session's count of moves for its level, if it has been won and that's the best so far.
 pub fn Scores.record(edit self, session: Session) {
-  spec title = session.level.title
+  spec id = session.level.id()
   spec moves = session.game.moves.size
   claim if session.game.position().is_won() {
-    @best.get(title) == min(moves, (old @best).get(title) else moves)
+    @best.get(id) == min(moves, (old @best).get(id) else moves)
   } else {
     identical(self, old self)
   }
 
-  claim every other: Text { other == title or @best.get(other) == (old @best).get(other) }
+  claim every other: Text { other == id or @best.get(other) == (old @best).get(other) }
+
+  // A win changes no other sky's stars, whatever the two are called.
+  claim every other: Level {
+    is_same_sky(other, session.level) or @stars(other) == (old self).stars(other)
+  }
 
   if session.game.outcome() != :watered { return }
   count = session.game.moves.size
-  @best[session.level.title] = min(count, @best.get(session.level.title) else count)
+  @best[session.level.id()] = min(count, @best.get(session.level.id()) else count)
+}
+
+spec fn is_same_sky(one: Level, other: Level) -> Bool {
+  one.is_made == other.is_made
+    and if one.is_made { one.chart == other.chart } else { one.title == other.title }
 }
 
 // A level that hasn't been won has no stars.
 pub fn Scores.stars(self, level: Level) -> Int {
-  claim result == if @best.get(level.title) is some(moves) { level.stars_for(moves) } else { 0 }
+  claim result == if @best.get(level.id()) is some(moves) { level.stars_for(moves) } else { 0 }
 
-  level.stars_for(@best.get(level.title) else return 0)
+  level.stars_for(@best.get(level.id()) else return 0)
 }

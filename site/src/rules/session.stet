@@ -18,10 +18,13 @@ pub type Session {
   claim read_sky(@level.chart) == @start.sky and @start.moves.is_empty()
   claim @game.position() == @start.position().after_all(@game.moves)
   claim @start.position().allows_all(@game.moves)
+  // Whatever link or saved text a made level came from, it can be won in its par and in no fewer.
+  claim if @level.is_made { @start.position().takes(@level.par) }
   // A hint is never out of date.
   claim if @hint is some(hint) { hint.is_true(@start.position(), @game.moves) }
 
 pub fn Session.new(take level: Level) -> Session {
+  proved require not level.is_made or level.has_true_par()
   claim result.level == level and result.game.moves.is_empty() and result.hint is none
 
   start = level.start()
@@ -30,6 +33,7 @@ pub fn Session.new(take level: Level) -> Session {
 
 // The session that these moves lead to. Returns none if they've won, or if any is refused.
 pub fn Session.resumed(take level: Level, moves: [Move]) -> Session? {
+  proved require not level.is_made or level.has_true_par()
   claim (result is not none) == level.can_resume(moves)
   claim if result is some(session) {
     session.level == level and session.game.moves == moves and session.hint is none

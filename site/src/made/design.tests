@@ -1,0 +1,50 @@
+import ../levels/campaign
+import ../rules/helpers { right }
+import ../rules/scores { Scores }
+import ../rules/session { Session }
+import ./helpers as made { chart_of, made_level, sky_a }
+
+test "a name is trimmed and cut to thirty characters, and a blank one is replaced" {
+  (typed, name) = each(
+    ("", "A Nameless Sky"),
+    (" \t\u{3000}\u{a0}", "A Nameless Sky"),
+    ("\u{3000} two  words ", "two  words"),
+    ("  " + "🌧".repeat(30), "🌧".repeat(30)),
+    ("雨".repeat(31), "雨".repeat(30)),
+    ("W".repeat(29) + " W", "W".repeat(29)),
+  )
+
+  expect name_for(typed) == name
+}
+
+test "whatever is typed, the sky can be played under the name that it gives" (typed: Text) {
+  expect name_for(cut_to_fit(typed)) == name_for(typed)
+  expect made_level(name_for(typed), ". 1 . / ~ ~ ~ / 1 _ _").title == name_for(typed)
+}
+
+test "a design that the maker wouldn't write, or that has no par, is no level" {
+  chart = chart_of(sky_a)
+  expect Design { name: "A", chart }.level()?.par == 4
+  design = each(
+    Design { name: "", chart },
+    Design { name: " A", chart },
+    Design { name: "W".repeat(31), chart },
+    Design { name: "A", chart: "{chart}\n" },
+    Design { name: "A", chart: chart.replace("5", " 5") },
+    Design { name: "A", chart: chart.replace("5", "3") },
+    Design { name: "A", chart: chart.replace("1", "_") },
+  )
+
+  expect design.level() is none
+}
+
+test "made skies share a score just if they have the same cells, and never with the eighteen" {
+  first_drop = ". . 3 . . / . . ~ . . / . ~ . . . / _ _ 1 _ _"
+  var session = Session(made_level("First Drop", first_drop)), scores = Scores()
+  _ = session.play(right(2))
+  scores.record(session)
+  expect scores.stars(made_level("Another name", first_drop)) == 3
+  expect scores.stars(made_level("First Drop", sky_a)) == 0
+  expect campaign.levels.all(level => scores.stars(level) == 0)
+  expect json.encode(scores) == `{"best":{"made:..3..\n..~..\n.~...\n__1__":1}}`
+}
