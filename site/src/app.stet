@@ -1,6 +1,7 @@
 // The page, from top to bottom.
 import ./board { Board }
 import ./dashboard { Dashboard }
+import ./draft
 import ./ending { Ending }
 import ./keys
 import ./menu { Menu }
@@ -16,7 +17,13 @@ import ./words { describe_hint }
 claim never uses Session.play except [play.slide]
 claim never uses saved.record_win except [play.slide]
 claim never uses Scores.record except [saved.record_win]
-claim never uses Storage.set except [saved.record_win, saved.keep_game, saved.toggle_sound]
+
+claim never uses Storage.set except [
+  saved.record_win,
+  saved.keep_game,
+  saved.toggle_sound,
+  draft.keep,
+]
 
 view Page() {
   <main class="game dark" on.keydown={keys.press(event)} on.keyup={keys.release(event)}>

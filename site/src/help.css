@@ -2,7 +2,7 @@ p { margin: 0; }
 ul { display: grid; grid-template-columns: 1fr 1fr; gap: 0.7rem 1.5rem; margin: 1rem 0; padding: 0; }
 li { display: flex; align-items: center; gap: 0.8rem; margin: 0; color: #e2cdbb; }
 b { color: var(--cream); }
-canvas { flex: none; width: 4.6rem; border-radius: 0.7rem; background: linear-gradient(#8a6f9f, #e8a58c); }
+li :global(canvas) { flex: none; width: 4.6rem; border-radius: 0.7rem; background: linear-gradient(#8a6f9f, #e8a58c); }
 
 .keys { margin-top: 1rem; padding-top: 0.6rem; border-top: 1px solid #4d352e; }
 .keys :global(dl) { display: grid; grid-template-columns: 1fr 1fr; gap: 0 2rem; margin: 0; }

@@ -1,5 +1,5 @@
 // Steps that the page tests share.
-import test_tabs { BrowserTab, css, open_blank_tab, wait }
+import test_tabs { BrowserTab, css, open_blank_tab, role, wait }
 
 // Few frames make a wait quick.
 pub fn open_game() -> BrowserTab {
@@ -61,4 +61,51 @@ pub fn earned(tab: BrowserTab) -> Text {
   text = tab.texts(css("#earned")).join("")
   tab.click("Close")
   text
+}
+
+// The open sky's title, and the count of moves.
+pub fn game(tab: BrowserTab) -> List<Text> { tab.texts(css("h2, #moves")) }
+
+pub fn water(tab: BrowserTab) -> Text { tab.texts(css("#water")).join("") }
+
+pub fn open_maker(tab: BrowserTab) {
+  tab.click(css("#skies"))
+  tab.click("Make a sky")
+}
+
+pub fn verdict(tab: BrowserTab) -> Text { tab.texts(css("#verdict")).join("") }
+
+const air_pieces: List<(Text, Text)> = [
+  (".", "dry"), ("~", "damp"), ("o", "cold"), ("*", "cold with 1 drop"),
+]
+
+const ground_pieces: List<(Text, Text)> = [("_", "sand"), ("H", "hay")]
+
+// What the maker calls the piece that has this mark.
+pub fn piece_name(mark: Str, is_ground: Bool) -> Text {
+  if (air_pieces + ground_pieces).first_where(it => it.0 == mark) is some(piece) { return piece.1 }
+  if is_ground { "garden that needs {mark}" } else { "cloud of {mark}" }
+}
+
+// Clicks a piece and then a cell for each mark that isn't dry air or sand.
+pub fn draw(tab: BrowserTab, rows: Str) {
+  lines = rows.split_text(" / ")
+  for row, line in lines {
+    for x, mark in line.words().list() {
+      if mark is "." | "_" { continue }
+      tab.click(role(:radio, piece_name(mark, row == lines.size - 1)))
+      tab.click(css("#cell-{x}-{row}"))
+    }
+  }
+}
+
+// The draft as the maker describes it to a screen reader, in the form that `draw` takes.
+pub fn drawn(tab: BrowserTab) -> Text {
+  (width, height) = (tab.count(css("#draft .ground button")), tab.count(css("#draft .cells")))
+  rows = List.filled_by(height, row => List.filled_by(width, x => {
+    name = tab.name_of(css("#cell-{x}-{row}")).cut_text(": ").1 else ""
+    (air_pieces + ground_pieces).first_where(it => it.1 == name)?.0 else name.last_bytes(1)
+  }).join(" "))
+
+  rows.join(" / ")
 }

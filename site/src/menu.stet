@@ -3,11 +3,12 @@ import icons { Icon }
 import widgets/tooltips
 import ./help { Help }
 import ./levels/campaign
+import ./maker { Maker }
 import ./picker { Picker }
 import ./play
 import ./saved
 
-pub type Sheet = skies | help
+pub type Sheet = skies | help | maker
 
 var sheet: Sheet? = none
 
@@ -22,6 +23,8 @@ pub view Menu() {
       <Icon name={icons.layout_grid}/>
       if campaign.levels.find(play.level) is some(index) {
         "Sky {index + 1} of {campaign.levels.size}"
+      } else if play.level.is_made {
+        "Made sky"
       } else {
         "Daily sky"
       }
@@ -45,5 +48,8 @@ pub view Menu() {
   </header>
   <tooltips.Tooltips/>
   if @sheet == :help { <Help on.close={@sheet = none}/> }
-  if @sheet == :skies { <Picker on.close={@sheet = none}/> }
+  if @sheet == :skies {
+    <Picker on.close={@sheet = none} on.make={show(:maker)}/>
+  }
+  if @sheet == :maker { <Maker on.close={@sheet = none}/> }
 }

@@ -1,3 +1,4 @@
+.lead { display: flex; flex-wrap: wrap; align-items: center; justify-content: space-between; gap: 0.4rem; }
 #earned { margin: 0; color: var(--muted-foreground); }
 h3 { margin: 1rem 0 0.4rem; font-size: 0.75rem; letter-spacing: 0.08em; text-transform: uppercase; }
 

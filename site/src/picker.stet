@@ -1,4 +1,5 @@
 // The dialog that lists the levels, with the stars that each has earned.
+import icons { Icon }
 import locale
 import ./levels/campaign
 import ./levels/daily { daily_level }
@@ -8,12 +9,15 @@ import ./rules/level { Hour, Level }
 import ./saved
 import ./stars { Stars }
 
-pub view Picker(on.close) {
+pub view Picker(on.close, on.make) {
   var daily = locale.local_date(Clock.now()).map(today => daily_level(today))
   live earned = campaign.levels.sum(level => saved.scores.stars(level))
 
   <Modal title="Choose a sky" on.close={on.close()}>
-    <p id="earned">"You have {@earned} of {campaign.levels.size * 3} stars."</p>
+    <div class="lead">
+      <p id="earned">"You have {@earned} of {campaign.levels.size * 3} stars."</p>
+      <button on.click={on.make()}><Icon name={icons.pencil}/>"Make a sky"</button>
+    </div>
     for hour in Hour.all {
       <h3>{hour.title}</h3>
       <div class="tiles">

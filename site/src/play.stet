@@ -1,7 +1,8 @@
 // The game that's being played, and what's moving on the screen because of it.
 import ./grip { Grip, Holder }
 import ./levels/campaign
-import ./levels/visit
+import ./levels/visit { KeptGame }
+import ./made/design { Design }
 import ./rules/column { Drop }
 import ./rules/game { Outcome }
 import ./rules/level { Level }
@@ -66,12 +67,24 @@ pub fn start_over() {
   cut_short()
 }
 
-// A game that's still going on in this level carries on, and becomes the one that's kept.
 pub fn open(next: Level) {
   require not next.is_made
 
+  switch_to(next)
+}
+
+// Returns false, and changes nothing, if it can't be played.
+pub fn open_made(design: Design) -> Bool {
+  switch_to(design.level() else return false)
+  true
+}
+
+// A game that's still going on in this sky carries on, and becomes the one that's kept.
+fn switch_to(next: Level) {
+  proved require not next.is_made or next.has_true_par()
+
   if next != @level or @is_over {
-    @session = Session(next)
+    @session = visit.carrying_on(KeptGame.of(@session), next)
     @chosen_layer = none
     cut_short()
   }

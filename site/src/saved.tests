@@ -1,13 +1,8 @@
 // What comes back after a reload, or on a later visit.
-import test_tabs { BrowserTab, css, role, wait }
-import ./helpers { choose, earned, moves, open_game, slide }
+import test_tabs { css, role, wait }
+import ./helpers { choose, earned, game, moves, open_game, slide, water }
 
 with test_tabs
-
-// The open sky's title, and the count of moves.
-fn game(tab: BrowserTab) -> List<Text> { tab.texts(css("h2, #moves")) }
-
-fn water(tab: BrowserTab) -> Text { tab.texts(css("#water")).join("") }
 
 test "a game outlasts a reload and being chosen again, until it's won" {
   tab = open_game()

@@ -1,4 +1,6 @@
 // Puts the sky into words.
+import ./made/grid { Piece }
+import ./made/verdict { Verdict }
 import ./rules/cell { Cell }
 import ./rules/column { Column }
 import ./rules/hint { Hint }
@@ -21,6 +23,23 @@ pub fn describe_hint(hint: Hint) -> Text {
       "Slide layer {move.layer + 1} {move.direction.name}. You can win in {moves} from here."
     }
     :go_back(moves) => "There's no way to win from here. Undo {moves.with_noun("move", "moves")}."
+  }
+}
+
+pub fn describe_verdict(verdict: Verdict) -> Text {
+  match verdict {
+    :needs_garden => "It needs a garden."
+    :needs_cloud => "It needs a cloud."
+    :too_big => "It's too big to check."
+    :hopeless => "It can't be won."
+    :par(moves) => "Par {moves}."
+  }
+}
+
+pub fn describe_piece(piece: Piece) -> Text {
+  match piece {
+    :air(cell) => describe_cell(cell)
+    :ground(plot) => describe_plot(Column { air: [], plot })
   }
 }
 

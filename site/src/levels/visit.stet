@@ -47,6 +47,28 @@ pub fn opening(kept: KeptGame?, scores: Scores) -> Session {
   Session(campaign.first_unwon(scores))
 }
 
+// A level as it's opened. An unfinished game in the same made sky carries on, whatever its name
+// was.
+pub fn carrying_on(game: KeptGame?, level: Level) -> Session {
+  proved require not level.is_made or level.has_true_par()
+  claim result.level == level and result.hint is none
+  claim if level.is_made
+      and game is some(earlier)
+      and earlier.chart == level.chart
+      and level.is_open_after(earlier.moves) {
+    result.game.moves == earlier.moves
+  } else {
+    result.game.moves.is_empty()
+  }
+
+  if level.is_made and game is some(earlier) and earlier.chart == level.chart {
+    session = Session.resumed(level, earlier.moves) else return Session(level)
+    if session.game.outcome() == :playing { return session }
+  }
+
+  Session(level)
+}
+
 fn level_titled(title: Str) -> Level? {
   claim if result is some(level) { level.title == title }
 

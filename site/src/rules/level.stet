@@ -46,6 +46,13 @@ pub spec fn Level.can_resume(self, moves: [Move]) -> Bool {
     and not position_of(sky).after_all(moves).is_won()
 }
 
+// Whether the rules allow each of these moves in turn, and another after them.
+pub spec fn Level.is_open_after(self, moves: [Move]) -> Bool {
+  read_sky(@chart) is some(sky)
+    and position_of(sky).allows_all(moves)
+    and position_of(sky).after_all(moves).is_open()
+}
+
 pub fn Level.stars_for(self, moves: Int) -> Int { stars_at_par(@par, moves) }
 
 pub fn stars_at_par(par: Size, moves: Int) -> Int {

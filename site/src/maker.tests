@@ -1,0 +1,101 @@
+import test_tabs { css, role }
+import ./helpers {
+  choose, draw, drawn, earned, game, moves, open_game, open_maker, slide, verdict, water,
+}
+import ./made/helpers as made { sky_a }
+
+with test_tabs
+
+const blank = ". . . . . / . . . . . / . . . . . / _ _ _ _ _"
+
+test "a sky that's drawn can be played and won, for stars that aren't among the 54" {
+  tab = open_game()
+  open_maker(tab)
+  expect drawn(tab) == blank and tab.is_disabled("Play")
+  draw(tab, sky_a)
+  expect drawn(tab) == sky_a and verdict(tab) == "Par 4."
+  tab.click("Play")
+  expect tab.texts(css("#skies, h2, #moves, #par")) == ["Made sky", "A Nameless Sky", "0", "4"]
+  slide(tab, "1L 1R 2R 2L")
+  expect tab.is_visible(role(:img, "3 stars")) and tab.is_visible("Choose a sky")
+  expect earned(tab) == "You have 0 of 54 stars."
+}
+
+test "the open sky's start can be copied and resized, and its game is left alone" {
+  tab = open_game()
+  choose(tab, "Petrichor")
+  slide(tab, "1L 3L")
+  open_maker(tab)
+  tab.click("Copy the open sky")
+  expect drawn(tab) == "4 . . . . 5 / * . . . . . / . . o . . ~ / ~ . o . . . / H 1 H H 2 _"
+  expect verdict(tab) == "Par 7." and tab.value("Name") == "Petrichor"
+  tab.click("Add a layer")
+  expect verdict(tab) == "Par 8."
+  expect tab.is_disabled("Add a layer") and tab.is_disabled("Add a column")
+  tab.click(css("dialog button", text: "Undo"))
+  tab.click("Take a column away")
+  expect drawn(tab) == "4 . . . . / * . . . . / . . o . . / ~ . o . . / H 1 H H 2"
+  expect verdict(tab) == "Par 8."
+  tab.click("Add a column")
+  expect drawn(tab) == "4 . . . . . / * . . . . . / . . o . . . / ~ . o . . . / H 1 H H 2 _"
+  tab.click("Close")
+  expect game(tab) == ["Petrichor", "2"]
+  tab.reload()
+  expect game(tab) == ["Petrichor", "2"]
+}
+
+test "Undo takes back a copy with its name, and leaves a name that was typed after a piece" {
+  tab = open_game()
+  open_maker(tab)
+  undo = css("dialog button", text: "Undo")
+  draw(tab, "7 / . / . / _")
+  draw(tab, "7 / . / . / _")
+  tab.type("Name", "My sky")
+  tab.click("Copy the open sky")
+  tab.click(undo)
+  expect drawn(tab) == "7{blank[1..]}" and tab.value("Name") == "My sky"
+  tab.click(undo)
+  expect drawn(tab) == blank and tab.value("Name") == "My sky" and tab.is_disabled(undo)
+}
+
+test "the name's field holds thirty characters, however long each one is" {
+  tab = open_game()
+  open_maker(tab)
+  tab.type("Name", "🌧".repeat(32))
+  expect tab.value("Name") == "🌧".repeat(30)
+}
+
+test "Play carries on an unfinished game in the same sky, and starts a finished one afresh" {
+  tab = open_game()
+  open_maker(tab)
+  draw(tab, sky_a)
+  tab.click("Play")
+  slide(tab, "1L")
+  open_maker(tab)
+  tab.type("Name", " Two ")
+  tab.click("Play")
+  tab.reload()
+  expect game(tab) == ["Two", "1"] and water(tab) == "4 in clouds + 1 in the air + 0 landed = 5"
+  slide(tab, "1L 1L 1L 1L")
+  open_maker(tab)
+  tab.click("Play")
+  expect moves(tab) == "0"
+}
+
+test "two tabs share the draft, and Undo in one never takes back the other's work" {
+  (first, second) = (open_game(), open_game())
+  open_maker(first)
+  open_maker(second)
+  draw(first, "1 / . / . / _")
+  draw(second, ". 2 / . / . / _")
+  expect drawn(first) == "1 2{blank[3..]}"
+  expect first.is_disabled(css("dialog button", text: "Undo"))
+}
+
+test "a saved draft that can't be read gives way to a blank one" {
+  tab = open_game()
+  tab.store(:local, "draft", each("\{", `{"name":"","chart":"9\n1"}`))
+  tab.reload()
+  open_maker(tab)
+  expect drawn(tab) == blank
+}
