@@ -52,6 +52,10 @@
   .cells button:hover { background: rgb(255 255 255 / 0.18); }
 }
 
+@media (hover: none) {
+  .keys { display: none; }
+}
+
 @media (max-width: 34rem) {
   .easel { grid-template-columns: minmax(0, 1fr); }
   .choices { grid-template-columns: repeat(7, minmax(0, 1fr)); }

@@ -1,7 +1,9 @@
 // The draft's cells, and the pieces that can be put in them.
 import ./draft
+import ./keys
 import ./made/grid { Piece }
 import ./rules/cell { Cell }
+import ./rules/chart { read_cell, read_plot }
 import ./rules/column { Plot }
 import ./specimen { Specimen }
 import ./words { describe_piece }
@@ -18,6 +20,10 @@ pub view Easel() {
   var air: Piece = :air(:cloud(5))
   var ground: Piece = :ground(:garden(1))
 
+  // Tab stops at just one cell, which is the nearest to the last that had the focus.
+  var visited: (Size, Size) = (0, 0)
+  live stop = (min(@visited.0, draft.grid.width() - 1), min(@visited.1, draft.grid.height()))
+
   <div class="easel">
     <div id="draft" role="group" aria-label="The draft" style.--columns={draft.grid.width()}>
       for row in 0..=draft.grid.height() {
@@ -30,9 +36,11 @@ pub view Easel() {
               id="cell-{x}-{row}"
               class="plain"
               aria-label="{place}, column {x + 1}: {describe_piece(piece)}"
-              on.click={draft.change_to(
-                draft.grid.with_piece(x, row, if is_ground { @ground } else { @air })
-              )}
+              tabindex={if @stop == (x, row) { 0 } else { -1 }}
+              autofocus={x == 0 and row == 0}
+              on.focus={@visited = (x, row)}
+              on.click={put(x, row, if is_ground { @ground } else { @air })}
+              on.keydown={press(event, x, row)}
             >
               <Specimen piece={piece}/>
             </button>
@@ -44,8 +52,45 @@ pub view Easel() {
       <p>"Choose a piece, then press where it goes."</p>
       <Pieces name="Air" pieces={airs.map(cell => Piece.air(cell))} chosen={edit @air}/>
       <Pieces name="Ground" pieces={plots.map(plot => Piece.ground(plot))} chosen={edit @ground}/>
+      <p class="keys">
+        "Or move with the arrow keys, and type " <kbd>". ~ o *"</kbd> " for air, "
+        <kbd>"_ H"</kbd>
+        " for sand or hay, or a number for a cloud or a garden. "
+        <kbd>"Z"</kbd>
+        " undoes."
+      </p>
     </div>
   </div>
+}
+
+fn put(x: Size, row: Size, piece: Piece) { draft.change_to(draft.grid.with_piece(x, row, piece)) }
+
+// In a cell, an arrow key goes to the next one, and a piece's mark places it.
+fn press(event: KeyEvent, x: Size, row: Size) {
+  if step_for(event.key) is some((across, down)) {
+    next_x = (x + across).clamp(0, draft.grid.width() - 1)
+    Window.focus("cell-{next_x}-{(row + down).clamp(0, draft.grid.height())}")
+  } else {
+    put(x, row, piece_typed(event, row == draft.grid.height()) else return)
+  }
+
+  event.prevent_default()
+}
+
+table step_for(key: Str) -> (Int, Int)? {
+  "ArrowLeft"  => (-1, 0)
+  "ArrowRight" => (1, 0)
+  "ArrowUp"    => (0, -1)
+  "ArrowDown"  => (0, 1)
+  else         => none
+}
+
+fn piece_typed(event: KeyEvent, is_ground: Bool) -> Piece? {
+  // Shortcuts are the browser's. But Windows reports AltGr, which many need for ~, as Ctrl and Alt.
+  if event.meta or (event.ctrl and not event.alt) { return none }
+  key = keys.as_meant(event).key
+  [mark] = (if is_ground { key.upper_ascii() } else { key.lower_ascii() }).bytes else return none
+  if is_ground { :ground(try read_plot(mark)) } else { :air(try read_cell(mark)) }
 }
 
 view Pieces(name: Str, pieces: [Piece], edit chosen: Piece) {

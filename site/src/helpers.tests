@@ -102,10 +102,15 @@ pub fn draw(tab: BrowserTab, rows: Str) {
 // The draft as the maker describes it to a screen reader, in the form that `draw` takes.
 pub fn drawn(tab: BrowserTab) -> Text {
   (width, height) = (tab.count(css("#draft .ground button")), tab.count(css("#draft .cells")))
-  rows = List.filled_by(height, row => List.filled_by(width, x => {
-    name = tab.name_of(css("#cell-{x}-{row}")).cut_text(": ").1 else ""
-    (air_pieces + ground_pieces).first_where(it => it.1 == name)?.0 else name.last_bytes(1)
-  }).join(" "))
+  rows = List.filled_by(
+    height,
+    row => List
+      .filled_by(width, x => {
+        name = tab.name_of(css("#cell-{x}-{row}")).cut_text(": ").1 else ""
+        (air_pieces + ground_pieces).first_where(it => it.1 == name)?.0 else name.last_bytes(1)
+      })
+      .join(" "),
+  )
 
   rows.join(" / ")
 }

@@ -26,6 +26,9 @@ const unlisted: List<Command<Order>> = [
   Command { id: :put_back, label: "Cancel a forecast", keys: "shift+escape" },
 ]
 
+// The maker has these too.
+pub const undo_keys: List<Command<Order>> = (commands + unlisted).filter(it => it.id == :undo)
+
 var listener = Listener()
 
 fn order_for(edit keyboard: Listener, event: KeyEvent) -> Order? {
@@ -33,7 +36,7 @@ fn order_for(edit keyboard: Listener, event: KeyEvent) -> Order? {
 }
 
 // A layout that has no Z or R goes by where an American keyboard has them.
-fn as_meant(event: KeyEvent) -> KeyEvent {
+pub fn as_meant(event: KeyEvent) -> KeyEvent {
   place = event.code.strip_prefix("Key") else return event
   if event.key.chars.any(is_non_latin_letter) { return KeyEvent { ..event, key: place } }
 

@@ -1,4 +1,5 @@
 .maker { display: grid; grid-template-columns: minmax(0, 1fr); gap: 0.6rem; margin-top: 0.4rem; }
+.maker:focus { outline: none; }
 .row { --gap: 0.4rem; justify-content: space-between; }
 
 #verdict { margin: 0; font: 600 1.25rem/1.2 var(--font-heading); }

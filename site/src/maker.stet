@@ -1,7 +1,9 @@
 // The dialog in which a player makes a sky.
 import icons { Icon }
+import widgets/shortcuts { Listener }
 import ./draft
 import ./easel { Easel }
+import ./keys
 import ./made/design { Design, name_for }
 import ./made/grid { Height, Width }
 import ./made/verdict { verdict_on }
@@ -10,11 +12,18 @@ import ./play
 import ./words { describe_verdict }
 
 pub view Maker(on.close) {
+  var listener = Listener()
   live verdict = verdict_on(draft.grid)
   live has_par = @verdict is :par(_)
 
   <Modal title="Make a sky" on.close={on.close()}>
-    <div class="maker">
+    <div
+      class="maker"
+      tabindex="-1"
+      on.keydown={
+        if @listener.press(keys.as_meant(event), keys.undo_keys) is not none { draft.undo() }
+      }
+    >
       <div class="row">
         <p id="verdict" role="status" class.playable={@has_par}>{describe_verdict(@verdict)}</p>
         <button disabled={not draft.can_undo} on.click={draft.undo()}>

@@ -1,6 +1,6 @@
-import test_tabs { css, role }
+import test_tabs { BrowserTab, browser_only, css, role, wait }
 import ./helpers {
-  choose, draw, drawn, earned, game, moves, open_game, open_maker, slide, verdict, water,
+  choose, draw, drawn, earned, game, moves, open_game, open_maker, press_all, slide, verdict, water,
 }
 import ./made/helpers as made { sky_a }
 
@@ -98,4 +98,68 @@ test "a saved draft that can't be read gives way to a blank one" {
   tab.reload()
   open_maker(tab)
   expect drawn(tab) == blank
+}
+
+// Presses Tab until the target has the focus, and then Enter.
+fn enter_by_keys(tab: BrowserTab, target: Str) {
+  tab_to(tab, target)
+  tab.press("enter")
+}
+
+fn tab_to(tab: BrowserTab, target: Str) {
+  for _ in 0..40 {
+    if tab.is_focused(target) { return }
+    tab.press("tab")
+  }
+
+  panic("Tab never got there")
+}
+
+test "a sky can be made, mended and played with keys alone" {
+  tab = open_game()
+  enter_by_keys(tab, css("#skies"))
+  enter_by_keys(tab, "Make a sky")
+  expect verdict(tab) == "It needs a garden."
+  press_all(tab, "down down down down right h right 1 right shift+h")
+  expect verdict(tab) == "It needs a cloud."
+  press_all(tab, "left up up up up 3")
+  expect verdict(tab) == "It can't be won." and tab.is_disabled("Play")
+  tab.press("5")
+  expect verdict(tab) == "Par 4."
+  enter_by_keys(tab, "Take a layer away")
+  expect verdict(tab) == "Par 3."
+  tab.press("z")
+  tab.reload()
+  enter_by_keys(tab, css("#skies"))
+  enter_by_keys(tab, "Make a sky")
+  expect drawn(tab) == sky_a
+  enter_by_keys(tab, "Play")
+  press_all(tab, "down left right down right left")
+  wait(2s)
+  expect game(tab) == ["A Nameless Sky", "4"] and tab.is_visible(role(:img, "3 stars"))
+  expect water(tab) == "1 in clouds + 3 in the air + 1 landed = 5"
+  expect earned(tab) == "You have 0 of 54 stars."
+}
+
+test "keys choose a piece and place it, and a mark that doesn't suit its cell does nothing" {
+  tab = open_game()
+  open_maker(tab)
+  press_all(tab, "tab right shift+tab enter right o right * right ~ right h 0 ctrl+2")
+  press_all(tab, "down down down 4 o space")
+  expect drawn(tab) == "6 o * ~ . / . . . . . / . . . . . / _ _ _ _ 1"
+  tab.press_in("Name", "z")
+  expect tab.value("Name") == "z" and drawn(tab).ends_with("1")
+}
+
+test "no key in the maker reaches the game, even once the button that had the focus is disabled" {
+  browser_only()
+  tab = open_game()
+  slide(tab, "1L")
+  open_maker(tab)
+  tab.press_in("Add a column", "enter")
+  wait(1s)
+  tab.press("z")
+  expect drawn(tab) == blank
+  press_all(tab, "r z down left left")
+  expect moves(tab) == "1"
 }
