@@ -1,4 +1,5 @@
 // The page, from top to bottom.
+import widgets/toasts
 import ./board { Board }
 import ./dashboard { Dashboard }
 import ./draft
@@ -32,6 +33,7 @@ view Page() {
     <Intro/>
     <Board/>
     <Dashboard/>
+    <toasts.ToastList/>
   </main>
 }
 

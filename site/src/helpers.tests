@@ -1,11 +1,14 @@
 // Steps that the page tests share.
+import codec
+import json
 import test_tabs { BrowserTab, css, open_blank_tab, role, wait }
+import ./made/helpers as made { chart_of }
 
 // Few frames make a wait quick.
-pub fn open_game() -> BrowserTab {
-  tab = open_blank_tab()
+pub fn open_game(address: Str = "/", browser: Str = "tab") -> BrowserTab {
+  tab = open_blank_tab(browser: browser)
   tab.set_frame_rate(5)
-  tab.visit("/")
+  tab.visit(address)
   tab
 }
 
@@ -113,4 +116,9 @@ pub fn drawn(tab: BrowserTab) -> Text {
   )
 
   rows.join(" / ")
+}
+
+// A link as README.md describes it, whether or not its sky can be played.
+pub fn link_to(name: Str, rows: Str) -> Text {
+  "/#{codec.base64_url(json.fill(`{"name":?,"chart":?}`, name, chart_of(rows)))}"
 }

@@ -12,7 +12,7 @@
 @media (max-width: 34rem) {
   :global(dialog:has(#verdict)) { padding: 0.75rem; }
   #verdict { font-size: 1.05rem; }
-  .sizes > button, .finish button { flex: auto; }
+  .sizes > button, .finish :global(button) { flex: auto; }
   .stepper { gap: 0.2rem; font-size: 0.8rem; }
   .stepper button { width: 2.2rem; min-width: 0; }
 }

@@ -9,6 +9,7 @@ import ./made/grid { Height, Width }
 import ./made/verdict { verdict_on }
 import ./modal { Modal }
 import ./play
+import ./share { CopyLink }
 import ./words { describe_verdict }
 
 pub view Maker(on.close) {
@@ -45,6 +46,7 @@ pub view Maker(on.close) {
           value={draft.typed_name}
           on.input={draft.rename(value)}
         />
+        <CopyLink design={draft.design} disabled={not @has_par}/>
         <button
           class="primary"
           disabled={not @has_par}

@@ -124,6 +124,7 @@ test "a sky can be made, mended and played with keys alone" {
   expect verdict(tab) == "It needs a cloud."
   press_all(tab, "left up up up up 3")
   expect verdict(tab) == "It can't be won." and tab.is_disabled("Play")
+  expect tab.is_disabled("Copy link")
   tab.press("5")
   expect verdict(tab) == "Par 4."
   enter_by_keys(tab, "Take a layer away")

@@ -14,6 +14,8 @@ var sheet: Sheet? = none
 
 pub fn show(chosen: Sheet) { @sheet = chosen }
 
+pub fn close() { @sheet = none }
+
 pub view Menu() {
   live sound_label = if saved.is_muted { "Turn sound on" } else { "Turn sound off" }
 
@@ -47,9 +49,9 @@ pub view Menu() {
     </button>
   </header>
   <tooltips.Tooltips/>
-  if @sheet == :help { <Help on.close={@sheet = none}/> }
+  if @sheet == :help { <Help on.close={close()}/> }
   if @sheet == :skies {
-    <Picker on.close={@sheet = none} on.make={show(:maker)}/>
+    <Picker on.close={close()} on.make={show(:maker)}/>
   }
-  if @sheet == :maker { <Maker on.close={@sheet = none}/> }
+  if @sheet == :maker { <Maker on.close={close()}/> }
 }

@@ -1,5 +1,5 @@
-.lead { display: flex; flex-wrap: wrap; align-items: center; justify-content: space-between; gap: 0.4rem; }
-#earned { margin: 0; color: var(--muted-foreground); }
+.lead { display: flex; flex-wrap: wrap; align-items: center; justify-content: space-between; gap: 0.4rem; margin: 0; }
+#earned { color: var(--muted-foreground); }
 h3 { margin: 1rem 0 0.4rem; font-size: 0.75rem; letter-spacing: 0.08em; text-transform: uppercase; }
 
 .tiles { display: grid; grid-template-columns: repeat(6, 1fr); gap: 0.5rem; }

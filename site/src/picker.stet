@@ -14,10 +14,10 @@ pub view Picker(on.close, on.make) {
   live earned = campaign.levels.sum(level => saved.scores.stars(level))
 
   <Modal title="Choose a sky" on.close={on.close()}>
-    <div class="lead">
-      <p id="earned">"You have {@earned} of {campaign.levels.size * 3} stars."</p>
+    <p class="lead">
+      <span id="earned">"You have {@earned} of {campaign.levels.size * 3} stars."</span>
       <button on.click={on.make()}><Icon name={icons.pencil}/>"Make a sky"</button>
-    </div>
+    </p>
     for hour in Hour.all {
       <h3>{hour.title}</h3>
       <div class="tiles">

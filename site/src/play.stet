@@ -16,7 +16,7 @@ import ./turn { Turn, duration_of }
 // A layer that's easing into its place, from a number of cells to the right of it.
 pub data Glide { layer: Size, from: F64, began: MonotonicTime }
 
-// The kept game is read only here, so that another tab's moves never reach this one.
+// The kept game is read only here and for a link, so that another tab's moves never reach this one.
 var session = visit.opening(saved.kept_game, saved.scores)
 pub live level = @session.level
 pub live game = @session.game
@@ -79,17 +79,25 @@ pub fn open_made(design: Design) -> Bool {
   true
 }
 
+// The same for a sky that came by a link, which goes by the kept game as a visit does.
+pub fn open_linked(design: Design) -> Bool {
+  begin(visit.carrying_on(saved.kept_game, design.level() else return false))
+  saved.keep_game(@session)
+  true
+}
+
 // A game that's still going on in this sky carries on, and becomes the one that's kept.
 fn switch_to(next: Level) {
   proved require not next.is_made or next.has_true_par()
 
-  if next != @level or @is_over {
-    @session = visit.carrying_on(KeptGame.of(@session), next)
-    @chosen_layer = none
-    cut_short()
-  }
-
+  if next != @level or @is_over { begin(visit.carrying_on(KeptGame.of(@session), next)) }
   saved.keep_game(@session)
+}
+
+fn begin(next: Session) {
+  @session = next
+  @chosen_layer = none
+  cut_short()
 }
 
 // The choice starts at the top layer, and stops at either end.
