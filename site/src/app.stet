@@ -22,6 +22,8 @@ claim never uses Scores.record except [saved.record_win]
 claim never uses Storage.set except [
   saved.record_win,
   saved.keep_game,
+  saved.list_sky,
+  saved.forget_sky,
   saved.toggle_sound,
   draft.keep,
 ]

@@ -8,6 +8,7 @@ import ./play
 import ./rules/level { Hour, Level }
 import ./saved
 import ./stars { Stars }
+import ./yours { YourSkies }
 
 pub view Picker(on.close, on.make) {
   var daily = locale.local_date(Clock.now()).map(today => daily_level(today))
@@ -31,6 +32,8 @@ pub view Picker(on.close, on.make) {
       <h3>"A new one every day"</h3>
       <div class="daily"><Tile level={level} mark="Today" on.choose={on.close()}/></div>
     }
+    <h3>"Your skies"</h3>
+    <YourSkies on.choose={on.close()} on.edit={on.make()}/>
   </Modal>
 }
 

@@ -76,6 +76,7 @@ pub fn open(next: Level) {
 // Returns false, and changes nothing, if it can't be played.
 pub fn open_made(design: Design) -> Bool {
   switch_to(design.level() else return false)
+  saved.list_sky(@level)
   true
 }
 
@@ -83,6 +84,7 @@ pub fn open_made(design: Design) -> Bool {
 pub fn open_linked(design: Design) -> Bool {
   begin(visit.carrying_on(saved.kept_game, design.level() else return false))
   saved.keep_game(@session)
+  saved.list_sky(@level)
   true
 }
 

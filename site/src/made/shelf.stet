@@ -1,0 +1,46 @@
+// The made skies that a player has opened, with the latest first.
+import json { Json, RawJson }
+import ../rules/level { Level, made_id, stars_at_par }
+import ../rules/scores { Scores }
+import ./design { Design }
+
+// The par is only for showing stars, so that a long list needs no search. Nothing is played by it.
+pub data Entry is Json { design: Design, par: Size }
+
+pub fn Entry.stars(self, scores: Scores) -> Int {
+  claim every level: Level {
+    if level.is_made and level.chart == @design.chart and level.par == @par {
+      result == scores.stars(level)
+    }
+  }
+
+  stars_at_par(@par, scores.best.get(made_id(@design.chart)) else return 0)
+}
+
+// Puts a sky first, under its present name, in place of any entry that it had.
+pub fn shelve(edit entries: List<Entry>, level: Level) {
+  claim entries
+    == [Entry { design: Design { name: level.title, chart: level.chart }, par: level.par }]
+      + (old entries).filter(other => other.design.chart != level.chart)
+
+  unshelve(edit entries, level.chart)
+  entries.insert(0, Entry { design: Design.of(level), par: level.par })
+}
+
+pub fn unshelve(edit entries: List<Entry>, chart: Str) {
+  claim entries == (old entries).filter(other => other.design.chart != chart)
+
+  entries.retain(entry => entry.design.chart != chart)
+}
+
+// Returns none if the text isn't a list. An entry that can't be read is left out, and so is a
+// second one for the same sky.
+pub fn read_shelf(text: Str) -> List<Entry>? {
+  var entries = List<Entry>(), charts = Set<Text>()
+  for saved in try json.try_decode<List<RawJson>>(text) {
+    entry = json.try_decode<Entry>(saved.text()) else continue
+    if entry.design.is_well_formed() and charts.add(entry.design.chart) { entries.push(entry) }
+  }
+
+  entries
+}

@@ -1,0 +1,38 @@
+import ./helpers { chart_of, sky_a }
+
+fn entry(name: Str, rows: Str) -> Entry {
+  Entry { design: Design { name, chart: chart_of(rows) }, par: 4 }
+}
+
+fn read_between(saved: Str) -> List<Text>? {
+  (first, last) = (entry("First", sky_a), entry("Last", sky_a.replace("5", "6")))
+  entries = try read_shelf("[{json.encode(first)},{saved},{json.encode(last)}]")
+  entries.map(it => it.design.name)
+}
+
+test "any JSON that isn't an entry is ignored by itself" (sample: json.Sample) {
+  expect read_between(sample.tree().json()) == ["First", "Last"]
+}
+
+test "so is an entry that's damaged, outside the limits or a repeat" {
+  sound = json.encode(entry("Middle", sky_a.replace("5", "7")))
+  expect read_between(sound) == ["First", "Middle", "Last"]
+  (part, damage) = each(
+    (":4", ":-4"),
+    (":4", `:"4"`),
+    ("7", "x"),
+    ("7", "7."),
+    ("7", "5"),
+    ("Middle", ""),
+    (`"Middle"`, "null"),
+  )
+
+  expect read_between(sound.replace(part, damage)) == ["First", "Last"]
+}
+
+test "half of a surrogate pair in a name is read as a replacement character" {
+  saved = json.encode(entry("Middle", sky_a.replace("5", "7"))).replace("Middle", `\ud800`)
+  expect read_between(saved) == ["First", "\u{fffd}", "Last"]
+}
+
+test "text that isn't a list can't be read" { expect read_shelf(each("", "7", "\{}", "[")) is none }

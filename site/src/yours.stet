@@ -1,0 +1,49 @@
+// The made skies in the list of skies.
+import ./draft
+import ./made/shelf { Entry }
+import ./play
+import ./saved
+import ./share { CopyLink }
+import ./stars { Stars }
+
+pub view YourSkies(on.choose, on.edit) {
+  // The list takes the focus when a row that had it is removed.
+  <ul id="yours" tabindex="-1" aria-label="Your skies">
+    for entry in saved.shelf key entry.design.chart {
+      <Row entry={entry} on.choose={on.choose()} on.edit={on.edit()}/>
+    }
+  </ul>
+  if saved.shelf.is_empty() { <p>"The skies that you make, or are sent, will be here."</p> }
+}
+
+view Row(entry: Entry, on.choose, on.edit) {
+  // This happens only if what's saved has been tampered with.
+  var is_refused = false
+  live name = entry.design.name
+  live stars = entry.stars(saved.scores)
+  live is_current = play.level.is_made and play.level.chart == entry.design.chart
+
+  <li>
+    <button
+      class="plain sky"
+      aria-label="{@name}, {@stars.with_noun("star", "stars")}"
+      aria-current={if @is_current { "true" } else { "false" }}
+      autofocus={@is_current}
+      on.click={if play.open_made(entry.design) { on.choose() } else { @is_refused = true }}
+    >
+      <span class="title" dir="auto">{@name}</span>
+      <Stars count={@stars}/>
+    </button>
+    <button
+      on.click={
+        draft.copy_from(entry.design)
+        on.edit()
+      }
+    >
+      "Edit"
+    </button>
+    <CopyLink design={entry.design}/>
+    <button on.click={saved.forget_sky(entry.design.chart)}>"Remove"</button>
+    if @is_refused { <p role="alert">"That isn't a sky that can be played."</p> }
+  </li>
+}

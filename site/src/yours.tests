@@ -1,0 +1,120 @@
+import test_tabs { BrowserTab, css, in_row, role }
+import ./helpers {
+  draw, drawn, earned, game, link_to, open_game, open_maker, slide, verdict, water,
+}
+import ./made/helpers as made { sky_a }
+
+with test_tabs
+
+// Each entry's name and stars.
+fn listed(tab: BrowserTab) -> List<Text> {
+  tab.click(css("#skies"))
+  names = List.filled_by(tab.count(css("#yours li")), i => {
+    tab.name_of(css("#yours li:nth-child({i + 1}) .sky"))
+  })
+
+  tab.click("Close")
+  names
+}
+
+fn play_as(tab: BrowserTab, name: Str) {
+  tab.type("Name", name)
+  tab.click("Play")
+}
+
+test "skies of one name are separate from each other, and from the one of the eighteen" {
+  set_time_limit(2m)
+  tab = open_game()
+  open_maker(tab)
+  tab.click("Copy the open sky")
+  tab.click("Play")
+  slide(tab, "3R")
+  expect listed(tab) == ["First Drop, 3 stars"] and earned(tab) == "You have 0 of 54 stars."
+  tab.click("Choose a sky")
+  expect tab.name_of(css(".tiles:first-of-type .tile:first-child")) == "First Drop, 0 stars"
+  tab.click("Make a sky")
+  tab.click(css("dialog button", text: "Undo"))
+  draw(tab, sky_a)
+  play_as(tab, "First Drop")
+  slide(tab, "1L")
+  tab.reload()
+  expect tab.texts(css("#skies, h2, #moves, #par")) == ["Made sky", "First Drop", "1", "4"]
+  expect listed(tab) == ["First Drop, 0 stars", "First Drop, 3 stars"]
+}
+
+test "a sky has one entry under its latest name, and removing that keeps its score and its game" {
+  set_time_limit(2m)
+  tab = open_game()
+  open_maker(tab)
+  draw(tab, sky_a)
+  play_as(tab, "One")
+  slide(tab, "1L 1L 1R 1R 3R")
+  open_maker(tab)
+  play_as(tab, "Two")
+  expect listed(tab) == ["Two, 2 stars"]
+  slide(tab, "1L")
+  tab.click(css("#skies"))
+  tab.click("Remove")
+  tab.click("Make a sky")
+  draw(tab, sky_a.replace("5", "4"))
+  tab.reload()
+  expect game(tab) == ["Two", "1"] and water(tab) == "4 in clouds + 1 in the air + 0 landed = 5"
+  expect listed(tab) == []
+  open_maker(tab)
+  draw(tab, sky_a)
+  tab.click("Play")
+  expect listed(tab) == ["Two, 2 stars"] and game(tab) == ["Two", "1"]
+}
+
+test "an entry can be played, shared and edited, and only playing brings it to the top" {
+  set_time_limit(2m)
+  tab = open_game(address: link_to("One", sky_a))
+  tab.visit(link_to("Two", sky_a.replace("5", "6")))
+  tab.click(css("#skies"))
+  tab.click(in_row("One", "Copy link"))
+  expect tab.copied() == tab.value("Link") and tab.value("Link").ends_with(link_to("One", sky_a))
+  tab.click(in_row("One", "Edit"))
+  expect drawn(tab) == sky_a and tab.value("Name") == "One" and verdict(tab) == "Par 4."
+  tab.click("Close")
+  expect game(tab) == ["Two", "0"] and listed(tab) == ["Two, 0 stars", "One, 0 stars"]
+  tab.click(css("#skies"))
+  tab.click("One, 0 stars")
+  expect game(tab) == ["One", "0"] and listed(tab) == ["One, 0 stars", "Two, 0 stars"]
+}
+
+test "two tabs add to the same list, even if one never heard of the other's entry" {
+  first = open_game(address: link_to("One", sky_a))
+  saved = first.stored(:local, "skies") else ""
+  second = open_game(address: link_to("Two", sky_a.replace("5", "6")))
+  expect listed(first) == ["Two, 0 stars", "One, 0 stars"] and game(first) == ["One", "0"]
+  second.store(:local, "skies", saved.replace("One", "Unheard"), is_heard: false)
+  second.visit(link_to("Three", sky_a.replace("5", "7")))
+  expect listed(second) == ["Three, 0 stars", "Unheard, 0 stars"]
+}
+
+test "an entry that's been tampered with is played by its true par, or not at all" {
+  tab = open_game(address: link_to("One", sky_a))
+  saved = tab.stored(:local, "skies") else ""
+  expect saved == `[{"design":{"name":"One","chart":"..5..\n.....\n.....\n_H1H_"},"par":4}]`
+  tab.store(:local, "skies", saved.replace("..5", "..3").replace("[", "[null,"))
+  tab.click(css("#skies"))
+  tab.click("One, 0 stars")
+  tab.click("Copy link")
+  expect tab.count(css("p", text: "That isn't a sky that can be played.")) == 2
+  expect tab.is_visible(role(:dialog)) and tab.copied() is none
+  tab.store(:local, "skies", saved.replace("..5", "..6").replace(":4", ":9"))
+  tab.click("One, 0 stars")
+  expect tab.texts(css("#par")) == ["4"] and water(tab).starts_with("6 in clouds")
+}
+
+test "with storage full, making, playing and sharing go on" {
+  tab = open_game()
+  tab.set_storage_full(true)
+  open_maker(tab)
+  draw(tab, sky_a)
+  tab.click("Copy link")
+  expect tab.value("Link").ends_with(link_to("A Nameless Sky", sky_a))
+  play_as(tab, "One")
+  tab.visit(link_to("Two", sky_a.replace("5", "6")))
+  expect listed(tab) == ["Two, 0 stars", "One, 0 stars"] and not tab.screen().contains("saved")
+}
