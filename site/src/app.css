@@ -19,9 +19,14 @@ hgroup {
 }
 h2 { margin: 0; font: 600 clamp(1.6rem, 4.6vmin, 2.4rem) / 1.2 var(--font-heading); }
 
+/* A made sky's name can be any text, such as one long word or a letter under a tower of accents. */
+h2 { max-width: 100%; overflow: hidden; overflow-wrap: anywhere; white-space: pre-wrap; }
+
 /* A hint and the ending each lie over what they replace, so that the board doesn't jump. */
 p { grid-area: 2 / 1; max-width: 56rem; margin: 0; color: inherit; font-size: 1.05rem; text-wrap: balance; }
 .ended hgroup, .hinting .note { opacity: 0; }
+
+.game :global(.toasts) { --toasts-inset: auto 1rem 4.5rem auto; }
 
 mark {
   display: inline-block;
@@ -32,6 +37,7 @@ mark {
 }
 
 @media (max-width: 36rem) {
+  h2.long { font-size: 1.1rem; }
   p { min-height: 3em; font-size: 0.95rem; }
 }
 
@@ -45,5 +51,6 @@ mark {
   .intro { grid-area: 1 / 1; min-height: 5rem; padding-top: 0.3rem; }
   hgroup { justify-items: start; padding: 0 0 0.3rem 1rem; text-align: start; }
   h2 { font-size: 1.4rem; }
+  h2.long { font-size: 1.1rem; }
   p { font-size: 0.9rem; }
 }

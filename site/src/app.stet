@@ -46,7 +46,7 @@ view Intro() {
     class.hinting={play.hint is not none}
   >
     <hgroup>
-      <h2>{play.level.title}</h2>
+      <h2 dir="auto" class.long={play.level.title.char_count() > 20}>{play.level.title}</h2>
       <p class="note">{play.level.note}</p>
       <p id="hint" role="status">
         if play.hint is some(hint) { <mark>{describe_hint(hint)}</mark> }

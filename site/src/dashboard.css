@@ -18,10 +18,11 @@ footer {
 .in-air { --tint: #6cc0f2; }
 .on-ground { --tint: #7fd99a; }
 
-.beads { display: flex; gap: 0.4rem; }
+/* A made sky can hold hundreds of drops, so the beads shrink to fit the room for fifteen. */
+.beads { --bead: min(0.8rem, 12rem / var(--count)); display: flex; align-items: center; gap: calc(var(--bead) / 2); height: 0.8rem; }
 .beads span {
-  width: 0.8rem;
-  height: 0.8rem;
+  width: var(--bead);
+  height: var(--bead);
   border-radius: 0 50% 50%;
   background: var(--tint);
   rotate: 45deg;

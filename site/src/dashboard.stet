@@ -31,7 +31,7 @@ view Water() {
   live ledger = ledger_of(play.game.sky)
 
   <div class="water">
-    <div class="beads" aria-hidden="true">
+    <div class="beads" aria-hidden="true" style.--count={play.game.sky.water}>
       for i in 0..play.game.sky.water {
         <span
           class.in-air={@ledger.in_clouds <= i < @ledger.in_clouds + @ledger.in_air}

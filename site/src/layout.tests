@@ -1,6 +1,6 @@
 // Whatever the window's size, nothing on the page lies over anything else or runs off its side.
-import test_tabs { BrowserTab, css, open_blank_tab, wait }
-import ./helpers { choose, slide }
+import test_tabs { BrowserTab, css, open_blank_tab, role, wait }
+import ./helpers { choose, drawn, link_to, piece_name, slide, verdict }
 import ./levels/campaign
 
 with test_tabs
@@ -68,4 +68,65 @@ test "every kind of ending has room" {
   // The card slides in from above, so let it come to rest.
   wait(1s)
   expect crowded_windows(tab, [".ending section"]) == []
+}
+
+const full_size =
+  "8 9 . . . . / ~ ~ ~ ~ ~ ~ / * o . . . . / ~ ~ ~ ~ ~ ~ / . . . . . 7 / 1 H 2 _ H 3"
+
+test "a made sky has room, with the widest name and the most water" {
+  set_time_limit(2m)
+  tab = open_by_touch()
+  rows = each(full_size, "9 9 9 9 9 9 / ".repeat(5) + "1 _ _ _ _ _")
+  tab.visit(link_to("W".repeat(30), rows))
+  tab.click("Hint")
+  expect tab.texts(css("h2")) == ["W".repeat(30)]
+  expect crowded_windows(tab, ["h2, .note", "h2, mark"]) == []
+  tab.resize(320, 568)
+  expect not tab.overflows_horizontally(css("html, h2, .water"))
+  expect tab.bounding_boxes(css("footer button")).all(box => box.y + box.height <= 568.0)
+}
+
+// Whether the dialog has to be scrolled sideways, or any of these parts overlaps another.
+fn is_dialog_crowded(tab: BrowserTab, parts: Str) -> Bool {
+  boxes = tab.bounding_boxes(css("dialog :is({parts})"))
+  tab.overflows_horizontally(css("dialog"))
+    or boxes.any(box => boxes.count(other => other.overlaps(box)) > 1)
+}
+
+test "the largest sky can be made by touch on a small phone, and nothing is crowded" {
+  set_time_limit(3m)
+  tab = open_by_touch()
+  tab.resize(320, 568)
+  for target in [css("#skies"), "Make a sky", "Add a column", "Add a layer", "Add a layer"] {
+    tab.tap(target)
+  }
+
+  for mark in ". ~ o * 1 2 3 4 5 6 7 8 9".words() {
+    tab.tap(role(:radio, piece_name(mark, false)))
+    expect tab.is_checked(role(:radio, piece_name(mark, false)))
+  }
+
+  for row, line in full_size.split_text(" / ") {
+    for x, mark in line.words().list() {
+      piece = role(:radio, piece_name(mark, row == 5))
+      if not tab.is_checked(piece) { tab.tap(piece) }
+      tab.tap(css("#cell-{x}-{row}"))
+    }
+  }
+
+  expect drawn(tab) == full_size and verdict(tab).starts_with("Par ")
+  tab.type("Name", "W".repeat(30))
+  tab.tap("Copy link")
+  for (width, height) in windows {
+    tab.resize(width, height)
+    expect not is_dialog_crowded(tab, "h2, p, button, input, textarea, .stepper > span")
+  }
+
+  tab.resize(320, 568)
+  for target in ["Play", css("#skies"), "Copy link"] { tab.tap(target) }
+
+  for (width, height) in windows {
+    tab.resize(width, height)
+    expect not is_dialog_crowded(tab, "h2, h3, #earned, button, textarea")
+  }
 }

@@ -10,8 +10,8 @@
 
 /* A phone shows the verdict, the cells and the pieces together, and scrolls to the rest. */
 @media (max-width: 34rem) {
-  :global(dialog:has(#verdict)) { padding: 0.75rem; }
-  #verdict { font-size: 1.05rem; }
+  :global(dialog:has(#verdict)) { padding: 1rem; }
+  #verdict { font-size: 1rem; }
   .sizes > button, .finish :global(button) { flex: auto; }
   .stepper { gap: 0.2rem; font-size: 0.8rem; }
   .stepper button { width: 2.2rem; min-width: 0; }

@@ -1,6 +1,6 @@
 // These tests read the picture back from the canvas's pixels.
 import test_tabs { BoundingBox, BrowserTab, TestColor, css, wait }
-import ./helpers { choose, hold, layer, moves, open_game, peek, press_all, slide }
+import ./helpers { choose, hold, layer, link_to, moves, open_game, peek, press_all, slide }
 
 with test_tabs
 
@@ -190,4 +190,33 @@ test "a rainbow comes out for a win, and not for a loss" {
   slide(picture.tab, moves)
   wait(2s)
   expect (picture.color(0.0, 1.0, 0.0, 30.0) != before) == is_won
+}
+
+test "on a small phone, clouds of 8 and 9 show their numbers" {
+  set_time_limit(2m)
+  rows = "8 9 . . . . / {"~ ~ ~ ~ ~ ~ / ".repeat(4)}1 _ _ _ _ _"
+  tab = open_game(address: link_to("W".repeat(30), rows))
+  tab.set_reduced_motion(true)
+  tab.resize(320, 568, pixel_ratio: 2.0)
+  wait(400ms)
+  picture = Picture { tab, air: tab.bounding_box(css("#air")), columns: 6, layers: 5 }
+
+  // Both figures have a stroke at the upper left, and only the 8 has one at the lower left.
+  for (down, has_stroke) in [(-3.0, [true, true]), (11.0, [true, false])] {
+    expect has_stroke == [0.0, 1.0].map(column => {
+      [-19.0, -17.0, -15.0].any(across => is_drop(picture.color(column, 0.0, across, down)))
+    })
+  }
+}
+
+test "the maker draws a piece as soon as it's placed or taken back" {
+  tab = open_game()
+  tab.click(css("#skies"))
+  tab.click("Make a sky")
+  cell = css("#cell-0-0 canvas")
+  width = tab.bounding_box(cell).width
+  tab.click(css("#cell-0-0"))
+  expect is_white(tab.color_at(cell, width * 0.5, width * 0.2))
+  tab.press("z")
+  expect tab.color_at(cell, width * 0.5, width * 0.2).a == 0
 }

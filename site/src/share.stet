@@ -47,7 +47,13 @@ pub view CopyLink(design: Design, ...button) {
 
   <button ... on.click={copy_link()}><Icon name={icons.link}/>"Copy link"</button>
   if @shared is some(shared) and shared.design == design {
-    <div class="shared" on.mount={element.scroll_into_view(block: :nearest)}>
+    <div
+      class="shared"
+      on.mount={
+        await next_draw()
+        element.scroll_into_view(block: :nearest)
+      }
+    >
       <p role="status">{shared.status}</p>
       if shared.address is some(address) {
         <textarea

@@ -12,6 +12,9 @@ const mist_bands: List<(F64, F64)> = [
   (5.0, 38.0), (-6.0, 48.0), (7.0, 48.0), (-7.0, 47.0), (4.0, 40.0),
 ]
 
+// More than this can't be counted on a phone, so a larger cloud shows its number.
+const most_drops_drawn = 6
+
 // What a cell was fades away while what it has become swells into its place.
 pub fn paint_change(pen: Pen, change: Change, height: F64, seconds: F64) {
   blend = if change.was.is_cloud() and change.now.is_cloud() { 1.0 } else { ease_out(change.blend) }
@@ -66,11 +69,20 @@ fn paint_cloud(pen: Pen, drops: Int, seconds: F64) {
   pen.fill()
 
   pen.fill_style = water_color
+  if drops > most_drops_drawn { return paint_figure(pen, drops) }
   for i in 0..drops {
     (x, y) = drop_position(i, drops)
     trace_drop(pen, x, y, 5.4)
     pen.fill()
   }
+}
+
+fn paint_figure(pen: Pen, drops: Int) {
+  pen.font = "bold 54px sans-serif"
+  pen.text_align = :center
+  pen.fill_text("{drops}", -7, 24)
+  trace_drop(pen, 22.0, 16.0, 7.0)
+  pen.fill()
 }
 
 // A cloud shows each drop that it holds. More than three go in two rows, to be counted at a glance.
