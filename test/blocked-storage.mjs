@@ -18,4 +18,17 @@ await withTab(async (tab) => {
 
   await tab.visit();
   assert.deepEqual([await tab.text("h2"), await tab.text("#moves")], ["First Drop", "0"]);
+
+  // Making, sharing and playing go on too, even if the clipboard is refused as well.
+  await tab.visitSky("Sent", "..5../...../...../_H1H_");
+  await tab.read("navigator.clipboard.writeText = () => Promise.reject(new DOMException())");
+  for (const name of ["Made sky", "Edit", "Take a layer away", "Copy link"]) await tab.click(name);
+  await tab.until("document.querySelector('.shared p').textContent === 'Copy the link from here.'");
+  const [, link] = (await tab.read("document.querySelector('textarea').value")).split("#");
+  assert.deepEqual(JSON.parse(Buffer.from(link, "base64url")), {
+    name: "Sent",
+    chart: "..5..\n.....\n_H1H_",
+  });
+  await tab.click("Play");
+  assert.deepEqual([await tab.text("h2"), await tab.text("#par")], ["Sent", "3"]);
 });

@@ -1,4 +1,5 @@
 // The page, from top to bottom.
+import site
 import widgets/toasts
 import ./board { Board }
 import ./dashboard { Dashboard }
@@ -12,6 +13,9 @@ import ./rules/session { Session }
 import ./saved
 import ./scenery { Scenery }
 import ./words { describe_hint }
+
+// In JavaScript, the largest made sky would leave a slow device too little of its two seconds.
+const config = site.Config { wasm: ["site/src/rules/searches"] }
 
 // Whatever handlers are added, only `play.slide` makes a move or saves a score. `record_win` has it
 // prove that the game was won.

@@ -49,6 +49,23 @@ class Tab {
     await this.until("!window.isLeaving && document.querySelector('#scenery')?.width > 300");
   }
 
+  // Loads the page afresh by a link to a sky, whose rows have slashes between them.
+  async visitSky(name, rows) {
+    const design = JSON.stringify({ name, chart: rows.replaceAll("/", "\n") });
+    await this.send("Page.navigate", { url: "about:blank" });
+    await this.until("location.href === 'about:blank'");
+    await this.send("Page.navigate", { url: `${this.url}#${Buffer.from(design).toString("base64url")}` });
+    await this.until(`location.href === "${this.url}"`);
+    await this.frames(1);
+  }
+
+  // Clicks the button that has this label or text. One in a dialog comes before one behind it.
+  async click(name) {
+    await this.read(`[...(document.querySelector("dialog") ?? document).querySelectorAll("button")]
+      .find((it) => (it.ariaLabel ?? it.textContent) === ${JSON.stringify(name)}).click()`);
+    await this.frames(1);
+  }
+
   // The value of an expression in the page.
   async read(expression) {
     const reply = await this.send("Runtime.evaluate", {

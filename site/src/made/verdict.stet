@@ -1,7 +1,6 @@
 // Whether a sky that a player has made can be played.
-import ../rules/game { Game }
 import ../rules/position { position_of }
-import ../rules/solver { count_positions, shortest_route }
+import ../rules/searches { fewest_moves, has_more_positions }
 import ./grid { Grid }
 
 // A short win is quick to find, but a hint after a bad move may have to search all the rest. So
@@ -16,16 +15,13 @@ pub fn verdict_on(grid: Grid) -> Verdict {
   claim (result == :needs_garden) == not has_garden
   claim (result == :needs_cloud) == (has_garden and not start.has_clouds())
   claim (result == :too_big)
-    == (has_garden and start.has_clouds() and count_positions(Game(grid.sky), 20_000) is none)
+    == (has_garden and start.has_clouds() and has_more_positions(grid.sky.columns, 20_000))
   claim if result == :hopeless { start.is_hopeless() }
   claim if result is :par(moves) { start.takes(moves) }
 
   columns = grid.sky.columns
   if not columns.any(column => column.plot is :garden(_)) { return :needs_garden }
   if not columns.any(column => column.air.any(cell => cell.is_cloud())) { return :needs_cloud }
-
-  game = Game(grid.sky)
-  if count_positions(game, most_positions) is none { return :too_big }
-  route = shortest_route(game) else return :hopeless
-  :par(route.size)
+  if has_more_positions(columns, most_positions) { return :too_big }
+  :par(fewest_moves(columns) else return :hopeless)
 }

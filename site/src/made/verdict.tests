@@ -1,4 +1,5 @@
 import ../levels/campaign
+import ../rules/solver { count_positions }
 import ./helpers { grid_of, sky_a }
 
 test "the verdict is the first that applies" {

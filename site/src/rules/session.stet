@@ -3,9 +3,10 @@
 import ./chart { read_sky }
 import ./column { Drop }
 import ./game { Game }
-import ./hint { Hint, hint_for }
+import ./hint { Hint }
 import ./level { Level }
 import ./proofs/routes { counts_every_route, more_is_enough }
+import ./searches { hint_after }
 import ./sky { Move, has_rained }
 
 pub type Session {
@@ -92,7 +93,7 @@ pub fn Session.ask_for_hint(edit self) {
   claim @level == old @level and @game == old @game
   claim if @game.position().is_open() and not @start.position().is_hopeless() { @hint is not none }
 
-  if @game.outcome() == :playing { @hint = hint_for(@start, @game.moves) }
+  if @game.outcome() == :playing { @hint = hint_after(@start.sky.columns, @game.moves) }
 }
 
 // So the page never says "it can't be done in fewer" of a level that a player could win sooner.
