@@ -12,7 +12,7 @@ const title_start = "Sky of "
 
 // About one sky in four is good enough, so this doesn't take long.
 pub fn daily_level(date: Date) -> Level {
-  claim result.has_true_par() and result.par >= 5
+  claim result.has_true_par() and result.par >= 5 and not result.is_made
 
   var rng = random.new(date.day_number())
   loop {

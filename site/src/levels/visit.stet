@@ -70,7 +70,7 @@ pub fn carrying_on(game: KeptGame?, level: Level) -> Session {
 }
 
 fn level_titled(title: Str) -> Level? {
-  claim if result is some(level) { level.title == title }
+  claim if result is some(level) { level.title == title and not level.is_made }
 
   if date_in_title(title) is some(date) { return daily_level(date) }
   campaign.levels.first_where(level => level.title == title)

@@ -8,7 +8,12 @@ pub fn write_link(design: Design) -> Text? {
   claim (result is none) == (design.level() is none)
 
   // A link opens exactly the sky and name that were shared.
-  claim if result is some(link) { read_link(link) == design }
+  claim if result is some(link) {
+    read_link(link) == design
+      and design.level() is some(level)
+      and level.title == design.name
+      and level.chart == design.chart
+  }
 
   if design.level() is none { return none }
   codec.base64_url(json.encode(design))

@@ -8,8 +8,6 @@ import ./sky { Move, Sky }
 import ./solver { count_positions, shortest_route }
 
 export fn has_more_positions(columns: [Column], limit: Size) -> Bool {
-  claim result == (count_positions(start_of(columns), limit) is none)
-
   count_positions(start_of(columns), limit) is none
 }
 
@@ -29,8 +27,6 @@ export fn fewest_moves(columns: [Column]) -> Size? {
 }
 
 export fn hint_after(columns: [Column], moves: [Move]) -> Hint? {
-  claim result == hint_for(start_of(columns), moves)
-
   hint_for(start_of(columns), moves)
 }
 
