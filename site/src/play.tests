@@ -1,7 +1,9 @@
 import json
 import random { Rng }
 import test_tabs { BrowserTab, css }
-import ./helpers { ground, hold, open_game }
+import ./helpers { ground, hold, link_to, open_game }
+import ./made/helpers as made { made_level, sky_a }
+import ./made/shelf { Entry }
 import ./rules/game { Game }
 import ./rules/scores { Scores }
 import ./rules/sky { Direction }
@@ -11,6 +13,13 @@ with test_tabs
 
 // The first three levels have three layers each.
 type Index = Size where it < 3
+
+// So do these. Two are one sky under two names, and two share a name with the first level.
+const made_skies: List<(Text, Text)> = [
+  ("First Drop", ". . 3 . . / . . ~ . . / . ~ . . . / _ _ 1 _ _"),
+  ("Virga", ". . 3 . . / . . ~ . . / . ~ . . . / _ _ 1 _ _"),
+  ("First Drop", sky_a),
+]
 
 type Step =
   | click(Index, Direction)
@@ -24,12 +33,20 @@ type Step =
   | reload
   | hint
   | switch_tab
+  | follow_link(Index)
+  | choose_oldest_made
+  | remove_latest_made
 
 // A level, with a copy of each game that Undo can go back to.
 data History { level: Level, games: List<Game> }
 
 fn History.of(index: Size) -> History {
   History { level: campaign.levels[index], games: [campaign.levels[index].start()] }
+}
+
+// A made sky is known by its cells, and any other by its title.
+fn score_key(level: Level) -> Text {
+  if level.is_made { "made:{level.chart}" } else { level.title }
 }
 
 fn History.game(self) -> Game { @games[@games.size - 1] }
@@ -40,6 +57,18 @@ data Model {
   behind: History = History.of(0),
   kept: History? = none,
   best: Map<Text, Int> = Map(),
+  yours: List<Level> = [],
+}
+
+// An unfinished game in the same sky carries on, under the new name.
+fn Model.open_made(edit self, level: Level, earlier: History?) {
+  @front = History { level, games: [level.start()] }
+  if earlier is some(history) and score_key(history.level) == score_key(level) {
+    if history.game().outcome() == :playing { @front.games = history.games }
+  }
+
+  @kept = @front
+  @yours = [level] + @yours.filter(other => other.chart != level.chart)
 }
 
 fn Model.follow(edit self, step: Step) {
@@ -49,8 +78,8 @@ fn Model.follow(edit self, step: Step) {
       var next = @front.game()
       if next.play(Move { layer, direction }) is none { return }
       if next.outcome() == :watered {
-        title = @front.level.title
-        @best[title] = min(next.moves.size, @best.get(title) else Int.max_value())
+        id = score_key(@front.level)
+        @best[id] = min(next.moves.size, @best.get(id) else Int.max_value())
       }
 
       @front.games.push(next)
@@ -70,6 +99,10 @@ fn Model.follow(edit self, step: Step) {
       @front = @behind
       @behind = before
     }
+    :follow_link(index) =>
+      @open_made(made_level(made_skies[index].0, made_skies[index].1), copy @kept)
+    :choose_oldest_made => if @yours.last() is some(level) { @open_made(copy level, before) }
+    :remove_latest_made => if not @yours.is_empty() { _ = @yours.remove(0) }
     :grab(_) | :peek(_) | :toggle_sound | :hint => {}
   }
 
@@ -103,7 +136,21 @@ fn perform(tab: BrowserTab, step: Step) {
     :reload => tab.reload()
     :hint => tab.press("h")
     :switch_tab => {}
+    :follow_link(index) => tab.visit(link_to(made_skies[index].0, made_skies[index].1))
+    :choose_oldest_made => click_in_list(tab, css("#yours li:last-child .sky"))
+    :remove_latest_made => click_in_list(tab, css("#yours li:first-child button", text: "Remove"))
   }
+}
+
+fn click_in_list(tab: BrowserTab, target: Str) {
+  tab.click(css("#skies"))
+  if tab.is_visible(target) { tab.click(target) }
+  if tab.is_visible("Close") { tab.click("Close") }
+}
+
+fn saved_skies(tab: BrowserTab) -> List<(Text, Text)> {
+  entries = json.try_decode<List<Entry>>(tab.stored(:local, "skies") else "[]")
+  (entries else panic("the list can't be read")).map(it => (it.design.name, it.design.chart))
 }
 
 fn saved_best(tab: BrowserTab) -> Map<Text, Int> {
@@ -131,6 +178,7 @@ fn play_through(steps: [Step]) -> Map<Text, Int> {
     }
 
     expect saved_best(tab) == model.best
+    expect saved_skies(tab) == model.yours.map(level => (level.title, level.chart))
   }
 
   model.best
@@ -184,4 +232,28 @@ test "the game that's kept is the last one chosen or changed, and no other step 
     :switch_tab, :undo, :switch_tab, :reload,
     :click(2, :right), :choose(0), :reload,
   ])
+}
+
+test "made skies mix with the others in two tabs, and each keeps its own game and score" {
+  set_time_limit(3m)
+  var rng = random.new(each(0..2))
+  steps = List.filled_by(30, _ => match rng.below(10) {
+    0 | 1 => Step.follow_link(Index(rng.below(3)))
+    2 => :choose_oldest_made
+    3 => :remove_latest_made
+    else => any_step(edit rng)
+  })
+
+  _ = play_through(steps)
+}
+
+test "a link goes by the kept game, and a choice from the list by the tab's own" {
+  set_time_limit(2m)
+  best = play_through([
+    :follow_link(0), :click(1, :left), :switch_tab, :follow_link(1), :click(2, :right), :reload,
+    :switch_tab, :choose_oldest_made, :undo, :click(2, :right), :follow_link(2), :click(0, :left),
+    :remove_latest_made, :switch_tab, :reload, :choose(0), :switch_tab, :follow_link(2),
+  ])
+
+  expect best.values() == [1] and not best.has("First Drop")
 }
