@@ -1,5 +1,7 @@
 import random
 import ./levels/campaign
+import ./rules/cell { Cell }
+import ./rules/column { Column }
 import ./rules/helpers { left, sky_of }
 import ./rules/sky { Move }
 import ./rules/solver { all_moves }
@@ -36,5 +38,17 @@ test "the animation ends on the sky that the rules gave" {
         expect change.now == cell and change.blend == 1.0
       }
     }
+  }
+}
+
+test "so does that of any column that a player could make, at every moment on the way" (
+  air: (Cell, Cell, Cell, Cell, Cell),
+) {
+  column = Column { air: [air.0, air.1, air.2, air.3, air.4], plot: :sand }
+  var sky = Sky.of([column]) else panic("not a sky")
+  turn = turn_of(edit sky, left(0))
+  for layer, cell in sky.columns[0].air {
+    seen = List.filled_by(40, step => turn.cell_at(0, layer, F64(step) * 0.05).now)
+    expect seen.first() == column.air[layer] and seen.last() == cell
   }
 }
