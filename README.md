@@ -8,9 +8,10 @@ too, and send it to a friend as a link.
 Drag a layer sideways, or click the arrows at its ends. While you drag, dotted lines show where the
 drops would fall. On a keyboard, ↑ and ↓ choose a layer, ← and → slide it, Z undoes, R restarts and
 H gives a hint. Hold Shift with ← or → to see the dotted lines without making the move. Your stars
-and your game are kept in the browser.
+and your game are kept in the browser, and so are your skies.
 
-It's written in Stet, whose pages are experimental. It has only been tried in Chromium.
+It's written in Stet, whose pages are experimental. It needs WebAssembly, and has only been tried in
+Chromium.
 
     stet run --watch    # serves the page, and prints its address
     stet prove          # proves the claims
@@ -101,6 +102,7 @@ whenever it's opened or comes back, and is never read from a link or from what's
 - Two made skies with the same cells and ground are one sky, with one entry, one score and the name
   that it was last opened under. A game in it carries on under a new name.
 - A made sky is never one of the eighteen or a daily one, and its stars aren't among the 54.
+- A cloud of 7 or more shows its number, in place of that many drops.
 
 **A link** is the page's address, a `#`, and then JSON such as this, as base64url with no padding:
 
@@ -150,18 +152,33 @@ These hold for a sky of any size, and the claims are in site/src/rules and site/
   drags, Undo, Restart and changes of level led to it, and any hint that's showing is true of it. A
   move adds just that move, Undo takes off just the last, Restart takes off all, and a hint changes
   none. Which of those a click, a key or a drag asks for is only tested.
+- **A made sky that's being played** can be won in its par and in no fewer, whatever link or saved
+  text it came from. Opening one carries on just an unfinished game that has the same chart.
+- **A verdict is true,** and the first that applies. "Too big" is said just when the count of
+  positions is over 20,000, but that count is only tested, and so are the verdict's words.
+- **A link** is given just for a sky that has a par, and reads back as exactly its name and chart.
+  Those are then the name and chart of the level that's made from it. Its trip through the clipboard
+  and the address bar is only tested, and so is refusing one that's cut short.
+- **The draft** always has 3 to 6 columns and 2 to 5 layers. Placing changes just one cell or plot,
+  and resizing keeps those that remain and adds dry air and sand. A name has 1 to 30 characters.
+  Undo, copying, trimming and keeping the draft are only tested.
+- **Adding a sky to "Your skies"** puts it first, in place of any entry with its chart, and removing
+  one leaves the others. When that's done, and reading the saved list, are only tested.
 - **A game that comes back** is its level's start with just the kept moves played, and has no hint.
   It comes back if the rules allow every move and it wasn't won, and otherwise the first unwon level
-  opens with no moves. The level has the kept title, but finding it by that title is only tested. So
-  are when a game is kept, its trip through the browser's storage, and that the page opens on it.
+  opens with no moves. The level has the kept title, and a made one the kept chart, but finding it
+  by that title is only tested. So are when a game is kept, its trip through the browser's storage,
+  and that the page opens on it.
 - **A forecast** has just the drops that its move would let fall, each stopping where rule 3 says,
   and none for a move that would be refused. Working it out can't change the game. Which move a key
   or a drag forecasts, and that holding a layer makes no move, are only tested.
 - **Only a win records a score,** and only as a move is made, so a game's coming back records none.
-  It's that game's count of moves, under that level's title. The lower of the old and new counts is
-  kept, and other titles' scores are left alone. Only that, keeping the game and the sound switch
-  save anything. What they put in the browser is only tested: that every win is added to the scores
-  already there, and that the other two leave those alone. So is that no two levels share a title.
+  It's that game's count of moves, under that level's title, or a made sky's chart. The lower of the
+  old and new counts is kept, and no other sky's stars change, even if it has the same name or is
+  one of the eighteen with the same cells. Only that, the sound switch, and keeping the game, the
+  draft and "Your skies" save anything. What they put in the browser is only tested: that every win
+  is added to the scores already there, and that the others leave those alone. So is that no two of
+  the eighteen share a title.
 - **Saved scores** that can be read as a whole are read unchanged. Otherwise each title gets what
   its own entry reads as, whatever the others hold. Telling a whole number from anything else is
   only tested, and so is that the page reads its scores this way.
@@ -176,10 +193,14 @@ experimental model of a page.
 
 - **The eighteen levels' pars.** A test compares every one with the proved solver. "It can't be done
   in fewer" rests on that, and it's proved that no game beats a par that's right.
-- **Reading a level** from its chart.
+- **Reading a level** from its chart, and that a sky reads back from the chart that's written for
+  it.
+- **The two seconds.** A script times the slowest skies that a random search found, in Chromium.
+  Here a verdict took at most 0.3 s and a hint 0.1 s. A link took 0.6 s, with loading the page and
+  checking a kept game that was as slow. With the processor slowed four times, that link took 2.0 s.
 - **What the page says and does.** Mixes of clicks, drags, forecasts, Undo, Restart, changes of
-  level and reloads in two tabs are compared with a plain model, step by step, with the scores that
-  they save. Other tests play with storage full, and with it blocked.
+  level, links and reloads in two tabs are compared with a plain model, step by step, with the
+  scores and the list that they save. Other tests play with storage full, and with it blocked.
 - **The picture.** Tests read cells, clouds' drops, gardens, hay and the forecast back from the
   canvas's pixels. Others check that the animation ends on the sky that the rules gave.
 - **The controls:** dragging, interrupted touches, two fingers, keys, Undo, reloads and two tabs.
@@ -187,7 +208,8 @@ experimental model of a page.
 - **Reduced motion.** After each kind of change, the painting stops, and leaves just what a fresh
   painting would. The page still looks for a change in every frame.
 - **The layout.** On every level, and for every kind of ending, no part of the page covers another
-  or runs off the side. That's measured in twelve windows, from 320 by 256 to 1280 by 800.
+  or runs off the side. That's measured in twelve windows, from 320 by 256 to 1280 by 800. So
+  are the maker, the list, and made skies with the widest name and the most water.
 
 The choice and timing of notes are tested, but nobody has listened to them. The sky is described
 for screen readers, but hasn't been tried with one.
@@ -199,13 +221,17 @@ for screen readers, but hasn't been tried with one.
 | rules/ | The rules, the solver, the session and the scores, with no vars or views |
 | rules/position.stet | The game as mathematics, in which the claims about winning are written |
 | rules/proofs/ | The lemmas behind those claims, which a reader can skip |
+| rules/searches.stet | The long searches, which run as WebAssembly |
+| made/ | A made sky's grid, verdict, name and link, and the list of them, with no vars or views |
 | levels/ | The eighteen levels, the maker of the daily one, and which a visit opens on |
-| play.stet, saved.stet | The game in hand, and what's kept between visits |
+| play.stet, draft.stet, saved.stet | The game in hand, the maker's draft, and what's kept between visits |
 | turn.stet, tune.stet | When each part of a move is seen and heard |
 | paint/, scenery.stet | The drawings, and the canvas that they're painted on |
 | app.stet and the other views | The controls and dialogs, each beside its style sheet |
 
-The page uses Stet's look, icons, dialog, tooltips and shortcuts. It leaves extra/gestures,
-which pans and zooms a whole picture, since a drag here belongs to one layer and one finger. It
-leaves toasts too, since a result or a hint has to stay until the sky changes. And it leaves
-extra/undo, whose history no claim can read, so Undo plays the earlier moves again.
+The page uses Stet's look, icons, dialog, tooltips and shortcuts, and a toast for a bad link. It
+leaves extra/gestures, which pans and zooms a whole picture, since a drag here belongs to one layer
+and one finger. A result or a hint isn't a toast, since it has to stay until the sky changes. It
+leaves extra/undo, whose history no claim can read, so Undo plays the earlier moves again. In the
+maker, that would bring back the whole draft, and so lose a name that was typed since. And it leaves
+widgets/list_keys, which moves along one list, since the maker's cells go both ways.
