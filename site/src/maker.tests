@@ -1,4 +1,4 @@
-import test_tabs { BrowserTab, browser_only, css, role, wait }
+import test_tabs { BrowserTab, css, role, wait }
 import ./helpers {
   choose, draw, drawn, earned, game, moves, open_game, open_maker, press_all, slide, verdict, water,
 }
@@ -153,11 +153,12 @@ test "keys choose a piece and place it, and a mark that doesn't suit its cell do
 }
 
 test "no key in the maker reaches the game, even once the button that had the focus is disabled" {
-  browser_only()
   tab = open_game()
   slide(tab, "1L")
   open_maker(tab)
   tab.press_in("Add a column", "enter")
+
+  // Frames have to pass before a browser takes the focus from a disabled button.
   wait(1s)
   tab.press("z")
   expect drawn(tab) == blank
