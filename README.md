@@ -33,25 +33,43 @@ Chromium.
    hay loses, even in the shower that waters the last garden. So does running out of clouds.
 
 Par is the fewest moves that win. It earns three stars, one move more earns two, and any other win
-earns one. Hints and Undo cost nothing.
+earns one. Hints are unlimited, but a win that used one earns two stars at most: two in par or in
+one move more, and otherwise one. Forecasts and Undo cost nothing.
+
+Two things always hold, for the eighteen, the daily sky and made skies alike:
+
+- A win earns three stars just when it's in par and its game had no hint.
+- No win lowers a sky's stars. The list shows the most that each has earned.
 
 A cell that's damp after one drop could never gather a second. So there are two kinds of dry air,
 and only the cold kind makes clouds.
 
 ## What the page does
 
-**The browser keeps one game:** the sky and moves that were last chosen or changed, in any tab.
+**A game is hinted** once a hint of either kind has been shown in it, and the strip at the bottom
+then says "Hinted". Asking when the game is over shows nothing, and doesn't count.
 
-- A visit opens on it, with Undo working back to its start, and with no hint and no rain. It's
-  exactly its sky's start with its moves played by the rules, and its coming back never earns or
-  loses a star.
+- It stays hinted through Undo, even at the start, and wherever it carries on: after a reload, when
+  its sky is chosen again or opened by a link, and under a made sky's new name.
+- Restart, "Try again" and opening a sky afresh each begin a new game, with no hint against it. So
+  Restart works at Moves 0, if the game is hinted.
+
+**The browser keeps one game:** the one that was last chosen or changed, in any tab. That's its sky,
+its moves and whether it's hinted, so a game's first hint is a change.
+
+- A visit opens on it, with Undo working back to its start, and with no hint showing and no rain.
+  It's exactly its sky's start with its moves played by the rules, and its coming back never earns
+  or loses a star. One that was kept before hints counted isn't hinted.
 - If it was won, can't be read, names no sky or has a move that the rules refuse, a visit opens on
   the first unwon sky.
 - Choosing the sky that's open just closes the list, unless its game is over, when it starts afresh.
-  Either way it counts as a choice, so that tab's game is the one that's kept. A visit, a hint and a
-  forecast keep nothing. Restart and choosing another sky drop the moves.
+  Either way it counts as a choice, so that tab's game is the one that's kept. A visit, a forecast
+  and any further hint keep nothing. Restart and choosing another sky drop the moves.
 - One tab never changes the game that's open in another. If storage is full or blocked, play goes
   on, and only a win or the sound switch brings a notice that it wasn't saved.
+
+**A score** is a win's count of moves, except that a hinted win in par scores one more. Each sky's
+lowest is saved, and its stars follow from that. So stars from before hints counted all stand.
 
 **Saved scores** are read one by one. A whole number is taken on trust, even under par, and any
 other entry is ignored by itself. A number in quotes counts only if it's too long for JavaScript to
@@ -94,7 +112,7 @@ too big to check.", "It can't be won." or "Par N." Only a sky with a par can be 
 each other position that's still open and has enough water left for its gardens. Positions that
 differ only in their puddles, or in a garden's spare drops, count once. They all count even if the
 sky can be won in one move, since a hint may have to search any of them. The largest of the eighteen
-has 6,448. No verdict, link or hint may take more than two seconds.
+has 6,448. No verdict, link or hint may take more than two seconds on an ordinary computer.
 
 **Playing.** "Play" opens the sky as choosing it from the list would. Its par is worked out afresh
 whenever it's opened or comes back, and is never read from a link or from what's saved.
