@@ -11,6 +11,8 @@ footer {
 .score { display: flex; gap: 1.5rem; margin: 0; }
 .score dt { color: #d3b9a5; font-size: 0.72rem; letter-spacing: 0.08em; text-transform: uppercase; }
 .score dd { margin: 0; font-size: 1.7rem; font-weight: 600; line-height: 1.1; }
+.score #moves { display: inline-block; }
+.score #hinted { display: inline-block; margin-left: 0.3rem; color: #ffd84d; font-size: 0.8rem; line-height: 1; }
 
 .water { --tint: #fff; display: grid; justify-items: center; gap: 0.45rem; padding-top: 0.3rem; }
 .water p { margin: 0; color: #d3b9a5; font-size: 0.9rem; font-variant-numeric: tabular-nums; }
@@ -39,6 +41,12 @@ footer {
   .score { gap: 0.8rem; }
   .buttons { gap: 0.3rem; }
   .buttons button { padding-inline: 0.55rem; }
+}
+
+/* The row is full on an upright phone. The word hangs under the count, so that the board doesn't jump. */
+@media (max-width: 28rem) {
+  footer { padding-bottom: 1.1rem; }
+  .score #hinted { display: block; margin: 0 0 -0.8rem; }
 }
 
 @media (max-width: 23rem) {

@@ -8,7 +8,11 @@ pub view Dashboard() {
 
   <footer>
     <dl class="score">
-      <div><dt>"Moves"</dt><dd id="moves">"{@moves}"</dd></div>
+      <div>
+        <dt>"Moves"</dt>
+        <dd id="moves">"{@moves}"</dd>
+        if play.is_hinted { <dd id="hinted">"Hinted"</dd> }
+      </div>
       <div><dt>"Par"</dt><dd id="par">"{play.level.par}"</dd></div>
     </dl>
     <Water/>
@@ -19,7 +23,7 @@ pub view Dashboard() {
       <button disabled={@moves == 0} on.click={play.take_back()}>
         <Icon name={icons.undo_2}/>"Undo"
       </button>
-      <button disabled={@moves == 0} on.click={play.start_over()}>
+      <button disabled={not play.can_restart} on.click={play.start_over()}>
         <Icon name={icons.rotate_ccw}/>"Restart"
       </button>
     </div>

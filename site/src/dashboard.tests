@@ -1,5 +1,5 @@
 import test_tabs { BrowserTab, css, wait }
-import ./helpers { choose, ground, layer, open_game, slide }
+import ./helpers { choose, ground, is_hinted, layer, moves, open_game, slide }
 
 with test_tabs
 
@@ -74,4 +74,42 @@ test "a hint owns up when the game can't be won, and goes once the sky changes" 
   expect tab.count(css(".hinted")) == 0
   tab.click("Undo")
   expect tab.count(css("#hint mark")) == 0
+}
+
+test "a hint of either kind makes the game hinted, and Undo doesn't take it back" {
+  tab = open_game()
+  choose(tab, "Virga")
+  slide(tab, "2L 2L")
+  expect not is_hinted(tab)
+  tab.click("Hint")
+  expect tab.texts(css("#hint")) == ["There's no way to win from here. Undo 1 move."]
+  expect is_hinted(tab)
+  for _ in 0..2 { tab.click("Undo") }
+
+  expect moves(tab) == "0" and is_hinted(tab)
+}
+
+test "Restart and opening a sky afresh each begin a game with no hint against it" {
+  tab = open_game()
+  choose(tab, "Virga")
+  expect tab.is_disabled("Restart")
+  tab.click("Hint")
+  expect is_hinted(tab) and tab.is_enabled("Restart") and tab.is_disabled("Undo")
+  tab.click("Restart")
+  expect tab.count(css("#hint mark")) == 0 and not is_hinted(tab) and tab.is_disabled("Restart")
+  tab.click("Hint")
+  choose(tab, "Virga")
+  expect is_hinted(tab)
+  choose(tab, "First Drop")
+  choose(tab, "Virga")
+  expect not is_hinted(tab)
+}
+
+test "a lost game is hinted until it's tried again" {
+  tab = open_game()
+  tab.press("h")
+  slide(tab, "1L 1L 1L")
+  expect is_hinted(tab)
+  tab.click("Try again")
+  expect not is_hinted(tab)
 }

@@ -58,6 +58,8 @@ pub fn peek(tab: BrowserTab, arrow: Str) {
 
 pub fn moves(tab: BrowserTab) -> Text { tab.texts(css("#moves")).join("") }
 
+pub fn is_hinted(tab: BrowserTab) -> Bool { tab.is_visible(css("footer dd", text: "Hinted")) }
+
 // What the list of skies says of the stars.
 pub fn earned(tab: BrowserTab) -> Text {
   tab.click(css("#skies"))

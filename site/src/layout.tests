@@ -1,6 +1,6 @@
 // Whatever the window's size, nothing on the page lies over anything else or runs off its side.
 import test_tabs { BrowserTab, css, open_blank_tab, role, wait }
-import ./helpers { choose, drawn, link_to, piece_name, slide, verdict }
+import ./helpers { choose, drawn, is_hinted, link_to, piece_name, slide, verdict }
 import ./levels/campaign
 
 with test_tabs
@@ -11,7 +11,7 @@ const windows: List<(Int, Int)> = [
   (768, 1024), (1280, 800), (640, 400), (320, 256),
 ]
 
-const lasting_parts = "h1, header button, #air, .arrow, .score, .water, footer button"
+const lasting_parts = "h1, header button, #air, .arrow, .score :is(dt, dd), .water, footer button"
 
 // A touch screen makes the buttons larger.
 fn open_by_touch() -> BrowserTab {
@@ -68,6 +68,19 @@ test "every kind of ending has room" {
   // The card slides in from above, so let it come to rest.
   wait(1s)
   expect crowded_windows(tab, [".ending section"]) == []
+}
+
+test "a hint moves neither the board nor the buttons" {
+  set_time_limit(2m)
+  tab = open_by_touch()
+  parts = css("#air, footer button")
+  for (width, height) in windows {
+    tab.resize(width, height)
+    before = tab.bounding_boxes(parts)
+    tab.press("h")
+    expect is_hinted(tab) and tab.bounding_boxes(parts) == before
+    tab.press("r")
+  }
 }
 
 const full_size =

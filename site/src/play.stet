@@ -21,6 +21,7 @@ var session = visit.opening(saved.kept_game, saved.scores)
 pub live level = @session.level
 pub live game = @session.game
 pub live hint = @session.hint
+pub live is_hinted = @session.is_hinted
 
 // The layer that the arrow keys slide. There's none until one of them has been pressed.
 pub var chosen_layer: Size? = none
@@ -33,6 +34,7 @@ pub var grip: Grip? = none
 
 pub live next_level = campaign.after(@level)
 pub live is_over = @game.outcome() != :playing
+pub live can_restart = not @game.moves.is_empty() or @is_hinted
 
 // The page keeps quiet about the end until the last drop has fallen.
 pub live shown_outcome: Outcome = if @turn is none { @game.outcome() } else { :playing }
@@ -61,9 +63,9 @@ pub fn take_back() {
 }
 
 pub fn start_over() {
-  had_moves = not @game.moves.is_empty()
+  is_a_change = @can_restart
   @session.restart()
-  if had_moves { saved.keep_game(@session) }
+  if is_a_change { saved.keep_game(@session) }
   cut_short()
 }
 

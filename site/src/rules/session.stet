@@ -13,6 +13,8 @@ pub type Session {
   pub readonly level: Level,
   pub readonly game: Game,
   pub readonly hint: Hint? = none,
+  // Whether a hint has been shown in this game, even one that has gone since.
+  pub readonly is_hinted: Bool = false,
   start: Game,
 }
   // The game in hand is its level's start with its moves played, and none of them was refused.
@@ -23,10 +25,13 @@ pub type Session {
   claim if @level.is_made { @start.position().takes(@level.par) }
   // A hint is never out of date.
   claim if @hint is some(hint) { hint.is_true(@start.position(), @game.moves) }
+  // No hint is ever showing in a game that isn't hinted.
+  claim @hint is none or @is_hinted
 
 pub fn Session.new(take level: Level) -> Session {
   proved require not level.is_made or level.has_true_par()
   claim result.level == level and result.game.moves.is_empty() and result.hint is none
+  claim not result.is_hinted
 
   start = level.start()
   Session { level, game: start, start }
@@ -48,7 +53,7 @@ pub fn Session.resumed(take level: Level, moves: [Move]) -> Session? {
 
 // Returns each column's drops, or none if the move is refused.
 pub fn Session.play(edit self, move: Move) -> List<List<Drop>>? {
-  claim @level == old @level
+  claim @level == old @level and @is_hinted == old @is_hinted
   claim (result is not none) == (old @game).position().allows(move)
   claim if result is some(showers) {
     every x, before in (old @game.sky).slid(move).columns {
@@ -70,6 +75,7 @@ pub fn Session.play(edit self, move: Move) -> List<List<Drop>>? {
 // Returns the move that was taken back, or none if there wasn't one.
 pub fn Session.undo(edit self) -> Move? {
   claim @level == old @level and result == (old @game.moves).last()
+  claim @is_hinted == old @is_hinted
   claim if result is some(move) {
     @game.moves + [move] == old @game.moves and @hint is none
   } else {
@@ -83,17 +89,22 @@ pub fn Session.undo(edit self) -> Move? {
 }
 
 pub fn Session.restart(edit self) {
-  claim @level == old @level and @game.moves.is_empty() and @hint is none
+  claim @level == old @level and @game.moves.is_empty() and @hint is none and not @is_hinted
 
   @game = @start
   @hint = none
+  @is_hinted = false
 }
 
 pub fn Session.ask_for_hint(edit self) {
   claim @level == old @level and @game == old @game
   claim if @game.position().is_open() and not @start.position().is_hopeless() { @hint is not none }
+  claim @is_hinted == (old @is_hinted or @hint is not none)
+  claim if not @game.position().is_open() { identical(self, old self) }
 
-  if @game.outcome() == :playing { @hint = hint_after(@start.sky.columns, @game.moves) }
+  if @game.outcome() != :playing { return }
+  @hint = hint_after(@start.sky.columns, @game.moves)
+  if @hint is not none { @is_hinted = true }
 }
 
 // So the page never says "it can't be done in fewer" of a level that a player could win sooner.

@@ -14,7 +14,7 @@ type Step = slide(Layer, Direction) | undo | restart | hint | open(is_second: Bo
 // The model keeps a copy of each earlier game, where a session plays its moves again.
 test "a session agrees with a plain stack of games" (steps: List<Step>) {
   var session = Session(level_of(charts[0]))
-  var games: List<Game> = [session.level.start()], has_asked = false
+  var games: List<Game> = [session.level.start()], has_asked = false, was_helped = false
   for step in steps {
     var game = copy games[games.size - 1]
     before = copy games
@@ -44,8 +44,10 @@ test "a session agrees with a plain stack of games" (steps: List<Step>) {
     }
 
     if games != before or step is :restart | :open(_) { has_asked = false }
+    was_helped = has_asked or (was_helped and step is not :restart | :open(_))
     expect session.game == games[games.size - 1]
     expect (session.hint is not none) == has_asked
+    expect session.is_hinted == was_helped
   }
 }
 
