@@ -112,7 +112,12 @@ pub fn choose_layer(step: Int) {
   if @chosen_layer != before and not @is_dragging { put_back() }
 }
 
-pub fn ask_for_hint() { @session.ask_for_hint() }
+// The first hint changes the game. If that weren't kept, a reload would take it back.
+pub fn ask_for_hint() {
+  was_hinted = @is_hinted
+  @session.ask_for_hint()
+  if @is_hinted and not was_hinted { saved.keep_game(@session) }
+}
 
 pub fn grab(layer: Size, pointer: Int, x: F64) {
   take_hold(Grip { layer, holder: :pointer(pointer), start_x: x })

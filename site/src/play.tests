@@ -1,7 +1,7 @@
 import json
 import random { Rng }
 import test_tabs { BrowserTab, css }
-import ./helpers { ground, hold, link_to, open_game }
+import ./helpers { ground, hold, is_hinted, link_to, open_game }
 import ./made/helpers as made { made_level, sky_a }
 import ./made/shelf { Entry }
 import ./rules/game { Game }
@@ -38,7 +38,7 @@ type Step =
   | remove_latest_made
 
 // A level, with a copy of each game that Undo can go back to.
-data History { level: Level, games: List<Game> }
+data History { level: Level, games: List<Game>, is_hinted: Bool = false }
 
 fn History.of(index: Size) -> History {
   History { level: campaign.levels[index], games: [campaign.levels[index].start()] }
@@ -64,7 +64,7 @@ data Model {
 fn Model.open_made(edit self, level: Level, earlier: History?) {
   @front = History { level, games: [level.start()] }
   if earlier is some(history) and score_key(history.level) == score_key(level) {
-    if history.game().outcome() == :playing { @front.games = history.games }
+    if history.game().outcome() == :playing { @front = History { ..history, level } }
   }
 
   @kept = @front
@@ -85,7 +85,8 @@ fn Model.follow(edit self, step: Step) {
       @front.games.push(next)
     }
     :undo => @front.games.truncate(max(@front.games.size - 1, 1))
-    :restart => @front.games.truncate(1)
+    :restart => @front = History { level: @front.level, games: [@front.games[0]] }
+    :hint => if @front.game().outcome() == :playing { @front.is_hinted = true }
     :choose(index) => if campaign.levels[index] != @front.level
         or @front.game().outcome() != :playing {
       @front = History.of(index)
@@ -103,7 +104,7 @@ fn Model.follow(edit self, step: Step) {
       @open_made(made_level(made_skies[index].0, made_skies[index].1), copy @kept)
     :choose_oldest_made => if @yours.last() is some(level) { @open_made(copy level, before) }
     :remove_latest_made => if not @yours.is_empty() { _ = @yours.remove(0) }
-    :grab(_) | :peek(_) | :toggle_sound | :hint => {}
+    :grab(_) | :peek(_) | :toggle_sound => {}
   }
 
   if step is :choose(_) or (@front != before and step is not :reload | :switch_tab) {
@@ -169,6 +170,7 @@ fn play_through(steps: [Step]) -> Map<Text, Int> {
     model.follow(step)
     for i, history in [model.front, model.behind] {
       expect tabs[i].texts(css("h2, #moves")) == [history.level.title, "{history.games.size - 1}"]
+      expect is_hinted(tabs[i]) == history.is_hinted
     }
 
     sky = model.front.game().sky
@@ -224,13 +226,23 @@ test "wins, losses, Undo and changes of level each leave the right scores" {
 test "the game that's kept is the last one chosen or changed, and no other step takes its place" {
   set_time_limit(2m)
   _ = play_through([
-    :choose(1), :click(0, :right), :switch_tab, :undo, :restart, :hint, :grab(0), :toggle_sound,
+    :choose(1), :click(0, :right), :switch_tab, :undo, :restart, :grab(0), :toggle_sound,
     :peek(:left), :peek(:left), :reload,
     :click(1, :left), :switch_tab, :choose(1), :switch_tab, :reload,
     :restart, :switch_tab, :reload,
     :choose(0), :click(2, :right), :switch_tab, :reload,
     :switch_tab, :undo, :switch_tab, :reload,
     :click(2, :right), :choose(0), :reload,
+  ])
+}
+
+test "a game's first hint is a change that's kept, and it counts against no other tab's game" {
+  set_time_limit(2m)
+  _ = play_through([
+    :choose(1), :click(0, :right), :switch_tab, :hint, :switch_tab, :reload,
+    :restart, :switch_tab, :hint, :reload,
+    :click(0, :left), :click(0, :left), :click(0, :left), :switch_tab, :choose(1),
+    :switch_tab, :hint, :reload,
   ])
 }
 

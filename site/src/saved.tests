@@ -1,6 +1,7 @@
 // What comes back after a reload, or on a later visit.
 import test_tabs { css, role, wait }
-import ./helpers { choose, earned, game, moves, open_game, slide, water }
+import ./helpers { choose, earned, game, is_hinted, link_to, moves, open_game, slide, water }
+import ./made/helpers as made { sky_a }
 
 with test_tabs
 
@@ -47,9 +48,42 @@ test "an earlier day's sky comes back, without its hint" {
   wait(24h)
   later = open_game()
   expect game(later) == ["Sky of 2027-03-01", "1"] and water(later) == water_left
-  expect later.count(css("#hint mark, .hinted")) == 0
+  expect later.count(css("#hint mark, .hinted")) == 0 and is_hinted(later)
   later.click("Daily sky")
   expect later.is_visible("Sky of 2027-03-02, 0 stars")
+}
+
+test "a reload takes back neither a hint nor the Restart that ends it, even at the start" {
+  tab = open_game()
+  tab.click("Hint")
+  tab.reload()
+  expect game(tab) == ["First Drop", "0"] and is_hinted(tab)
+  tab.click("Restart")
+  tab.reload()
+  expect not is_hinted(tab)
+}
+
+test "a made sky's game stays hinted by a link and under a new name, until it's opened afresh" {
+  tab = open_game(address: link_to("One", sky_a))
+  slide(tab, "1L")
+  tab.click("Hint")
+  tab.visit(link_to("Two", sky_a))
+  expect game(tab) == ["Two", "1"] and is_hinted(tab)
+  for target in [css("#skies"), "Edit"] { tab.click(target) }
+
+  tab.type("Name", "Three")
+  tab.click("Play")
+  expect game(tab) == ["Three", "1"] and is_hinted(tab)
+  slide(tab, "1R 2R 2L")
+  tab.visit(link_to("Two", sky_a))
+  expect game(tab) == ["Two", "0"] and not is_hinted(tab)
+}
+
+test "a game that was kept before hints counted comes back, and isn't hinted" {
+  tab = open_game()
+  tab.store(:local, "game", `{"title":"Virga","moves":[{"layer":0,"direction":"right"}]}`)
+  tab.reload()
+  expect game(tab) == ["Virga", "1"] and not is_hinted(tab)
 }
 
 test "a kept game that's been spoiled gives way to the first unwon sky, and costs no stars" {
@@ -58,13 +92,14 @@ test "a kept game that's been spoiled gives way to the first unwon sky, and cost
   choose(tab, "Petrichor")
   slide(tab, "1L")
   kept = tab.stored(:local, "game") else ""
-  expect kept == `{"title":"Petrichor","moves":[{"layer":0,"direction":"left"}]}`
+  expect kept == `{"title":"Petrichor","moves":[{"layer":0,"direction":"left"}],"is_hinted":false}`
   for spoiled in [
     kept.replace("}]", `},{"layer":8,"direction":"left"}]`),
     kept.replace("0", "-1"),
     kept.replace("left", "up"),
     kept.replace("Petrichor", "Atlantis"),
-    kept.replace("}]}", ""),
+    kept.replace("false", "7"),
+    kept.replace(`}],"is_hinted":false}`, ""),
   ] {
     tab.store(:local, "game", spoiled)
     tab.reload()

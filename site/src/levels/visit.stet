@@ -10,14 +10,25 @@ import ./daily { daily_level, date_in_title }
 
 // The sky as it stands isn't kept, so whatever is read back has to be played by the rules. Only a
 // made level has a `chart`, which is its start.
-pub data KeptGame is Json { title: Text, moves: List<Move>, chart: Text? = none }
+pub data KeptGame is Json {
+  title: Text,
+  moves: List<Move>,
+  chart: Text? = none,
+  is_hinted: Bool = false,
+}
 
 pub fn KeptGame.of(session: Session) -> KeptGame {
   claim result.title == session.level.title and result.moves == session.game.moves
   claim result.chart == if session.level.is_made { some(session.level.chart) } else { none }
+  claim result.is_hinted == session.is_hinted
 
   chart = if session.level.is_made { some(session.level.chart) } else { none }
-  KeptGame { title: session.level.title, moves: session.game.moves, chart }
+  KeptGame {
+    title: session.level.title,
+    moves: session.game.moves,
+    chart,
+    is_hinted: session.is_hinted,
+  }
 }
 
 fn KeptGame.level(self) -> Level? {
@@ -30,9 +41,11 @@ fn KeptGame.level(self) -> Level? {
 
 pub fn opening(kept: KeptGame?, scores: Scores) -> Session {
   claim if kept is some(game) and game.level() is some(level) and level.can_resume(game.moves) {
-    result.level == level and result.game.moves == game.moves
+    result.level == level and result.game.moves == game.moves and result.is_hinted == game.is_hinted
   } else {
-    result.level == campaign.first_unwon(scores) and result.game.moves.is_empty()
+    result.level == campaign.first_unwon(scores)
+      and result.game.moves.is_empty()
+      and not result.is_hinted
   }
 
   claim result.hint is none
@@ -41,7 +54,7 @@ pub fn opening(kept: KeptGame?, scores: Scores) -> Session {
   claim result.game.moves.is_empty() or not result.game.position().is_won()
 
   if kept is some(game) and game.level() is some(level) {
-    if Session.resumed(level, game.moves) is some(session) { return session }
+    if Session.resumed(level, game.moves, game.is_hinted) is some(session) { return session }
   }
 
   Session(campaign.first_unwon(scores))
@@ -56,13 +69,13 @@ pub fn carrying_on(game: KeptGame?, level: Level) -> Session {
       and game is some(earlier)
       and earlier.chart == level.chart
       and level.is_open_after(earlier.moves) {
-    result.game.moves == earlier.moves
+    result.game.moves == earlier.moves and result.is_hinted == earlier.is_hinted
   } else {
-    result.game.moves.is_empty()
+    result.game.moves.is_empty() and not result.is_hinted
   }
 
   if level.is_made and game is some(earlier) and earlier.chart == level.chart {
-    session = Session.resumed(level, earlier.moves) else return Session(level)
+    session = Session.resumed(level, earlier.moves, earlier.is_hinted) else return Session(level)
     if session.game.outcome() == :playing { return session }
   }
 

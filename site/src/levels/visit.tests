@@ -13,8 +13,9 @@ type Layer = Size where it < 5
 test "any game comes back as it was, unless it was won" (
   choice: Choice,
   moves: List<(Layer, Direction)>,
+  is_hinted: Bool,
 ) {
-  var session = Session(campaign.levels[choice])
+  var session = Session.resumed(campaign.levels[choice], [], is_hinted) else panic("it's won")
   for (layer, direction) in moves { _ = session.play(Move { layer, direction }) }
 
   is_won = session.game.outcome() == :watered

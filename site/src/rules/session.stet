@@ -38,17 +38,19 @@ pub fn Session.new(take level: Level) -> Session {
 }
 
 // The session that these moves lead to. Returns none if they've won, or if any is refused.
-pub fn Session.resumed(take level: Level, moves: [Move]) -> Session? {
+pub fn Session.resumed(take level: Level, moves: [Move], is_hinted: Bool) -> Session? {
   proved require not level.is_made or level.has_true_par()
   claim (result is not none) == level.can_resume(moves)
   claim if result is some(session) {
     session.level == level and session.game.moves == moves and session.hint is none
   }
 
+  claim if result is some(session) { session.is_hinted == is_hinted }
+
   start = level.start()
   game = start.after_all(moves)
   if game.moves.size < moves.size or game.outcome() == :watered { return none }
-  Session { level, game, start }
+  Session { level, game, is_hinted, start }
 }
 
 // Returns each column's drops, or none if the move is refused.
