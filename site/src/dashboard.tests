@@ -1,5 +1,5 @@
 import test_tabs { BrowserTab, css, wait }
-import ./helpers { choose, ground, is_hinted, layer, moves, open_game, slide }
+import ./helpers { card_stars, choose, ground, is_hinted, layer, moves, open_game, slide }
 
 with test_tabs
 
@@ -63,7 +63,8 @@ test "following the lit arrow wins the hardest level in par" {
   }
 
   wait(2s)
-  expect tab.is_visible("7 moves, and it can't be done in fewer.") and tab.is_disabled("Hint")
+  expect tab.is_visible("7 moves, with a hint. Win without one for three stars.")
+  expect tab.is_disabled("Hint")
 }
 
 test "a hint owns up when the game can't be won, and goes once the sky changes" {
@@ -87,6 +88,8 @@ test "a hint of either kind makes the game hinted, and Undo doesn't take it back
   for _ in 0..2 { tab.click("Undo") }
 
   expect moves(tab) == "0" and is_hinted(tab)
+  slide(tab, "1R 1R 2R")
+  expect card_stars(tab) == 2
 }
 
 test "Restart and opening a sky afresh each begin a game with no hint against it" {
@@ -103,6 +106,8 @@ test "Restart and opening a sky afresh each begin a game with no hint against it
   choose(tab, "First Drop")
   choose(tab, "Virga")
   expect not is_hinted(tab)
+  slide(tab, "1R 1R 2R")
+  expect card_stars(tab) == 3
 }
 
 test "a lost game is hinted until it's tried again" {

@@ -20,13 +20,15 @@ view Win() {
   live took = @moves.with_noun("move", "moves")
 
   <section>
-    <Stars count={play.level.stars_for(@moves)}/>
+    <Stars count={play.stars}/>
     <div>
       <h3>"The rain has landed"</h3>
-      if @moves <= play.level.par {
-        <p>"{@took}, and it can't be done in fewer."</p>
-      } else {
+      if @moves > play.level.par {
         <p>"{@took}. It can be done in {play.level.par}."</p>
+      } else if play.is_hinted {
+        <p>"{@took}, with a hint. Win without one for three stars."</p>
+      } else {
+        <p>"{@took}, and it can't be done in fewer."</p>
       }
     </div>
     if play.next_level is some(next) {

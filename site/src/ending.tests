@@ -1,5 +1,5 @@
 import test_tabs { BrowserTab, css, role, wait }
-import ./helpers { choose, ground, layer, open_game, slide }
+import ./helpers { card_stars, choose, earned, ground, is_hinted, layer, open_game, peek, slide }
 
 with test_tabs
 
@@ -25,17 +25,69 @@ test "a slower win earns fewer stars" {
   expect tab.is_visible(role(:img, "1 star"))
 }
 
-test "one move over par isn't called the fewest, and hints and Undo cost nothing" {
+test "one move over par isn't called the fewest, and Undo costs nothing" {
   tab = open_game()
   slide(tab, "2L 3R")
   expect card(tab) == ["The rain has landed", "2 moves. It can be done in 1."]
   expect tab.is_visible(role(:img, "2 stars"))
   tab.click("Undo")
   tab.click("Undo")
-  tab.click("Hint")
   slide(tab, "3R")
   expect card(tab) == ["The rain has landed", "1 move, and it can't be done in fewer."]
   expect tab.is_visible(role(:img, "3 stars"))
+}
+
+test "a hinted win in par earns two stars, and can be bettered but never lowers the list's" {
+  tab = open_game()
+  tab.click("Hint")
+  expect tab.texts(css("#hint")) == ["Slide layer 3 right. You can win in 1 move from here."]
+  expect is_hinted(tab)
+  slide(tab, "3R")
+  expect card(tab)[1] == "1 move, with a hint. Win without one for three stars."
+  expect card_stars(tab) == 2 and earned(tab) == "You have 2 of 54 stars."
+  tab.click(css("#skies"))
+  expect tab.is_visible("First Drop, 2 stars")
+  tab.click("Close")
+
+  tab.click("Restart")
+  expect not is_hinted(tab)
+  slide(tab, "3R")
+  expect card(tab)[1] == "1 move, and it can't be done in fewer." and card_stars(tab) == 3
+
+  tab.click("Restart")
+  tab.press("h")
+  slide(tab, "3R")
+  expect card_stars(tab) == 2 and earned(tab) == "You have 3 of 54 stars."
+}
+
+test "a hint costs a slower win nothing more" {
+  tab = open_game()
+  tab.click("Hint")
+  slide(tab, "2L 3R")
+  expect card(tab)[1] == "2 moves. It can be done in 1." and card_stars(tab) == 2
+  expect earned(tab) == "You have 2 of 54 stars."
+  tab.click("Restart")
+  tab.click("Hint")
+  slide(tab, "1L 1R 2R")
+  expect card(tab)[1] == "3 moves. It can be done in 1." and card_stars(tab) == 1
+  expect earned(tab) == "You have 2 of 54 stars."
+}
+
+test "a forecast is free, and so is asking for a hint once the game is lost or won" {
+  tab = open_game()
+  tab.press("down")
+  peek(tab, "right")
+  expect tab.count(css(".held")) == 1
+  for key in ["right", "shift"] { tab.key_up(key) }
+
+  slide(tab, "1L 1L 1L")
+  tab.press("h")
+  expect tab.count(css("#hint mark")) == 0 and not is_hinted(tab)
+  for _ in 0..3 { tab.click("Undo") }
+
+  slide(tab, "3R")
+  tab.press("h")
+  expect card_stars(tab) == 3 and not is_hinted(tab)
 }
 
 test "when the clouds run out, the player can try again" {

@@ -60,6 +60,8 @@ pub fn moves(tab: BrowserTab) -> Text { tab.texts(css("#moves")).join("") }
 
 pub fn is_hinted(tab: BrowserTab) -> Bool { tab.is_visible(css("footer dd", text: "Hinted")) }
 
+pub fn card_stars(tab: BrowserTab) -> Int { tab.count(css(".ending .earned")) }
+
 // What the list of skies says of the stars.
 pub fn earned(tab: BrowserTab) -> Text {
   tab.click(css("#skies"))

@@ -53,21 +53,29 @@ test "every level's title, note and hint have room" {
 
 test "every kind of ending has room" {
   set_time_limit(2m)
-  (title, moves) = each(
-    ("First Drop", "3R"),
-    ("First Drop", "2L 3R"),
-    ("First Drop", "1L 1L 1L"),
-    ("Make Hay", "3L 3R"),
-    ("Petrichor", "1L 3L 3L 1R 1L 4R 3R"),
+  (title, moves, has_hint) = each(
+    ("First Drop", "3R", false),
+    ("First Drop", "3R", true),
+    ("First Drop", "2L 3R", false),
+    ("First Drop", "1L 1L 1L", false),
+    ("Make Hay", "3L 3R", false),
+    ("Petrichor", "1L 3L 3L 1R 1L 4R 3R", false),
+    ("Petrichor", "1L 3L 3L 1R 1L 4R 3R", true),
   )
 
   tab = open_by_touch()
   choose(tab, title)
+  if has_hint { tab.click("Hint") }
   slide(tab, moves)
 
   // The card slides in from above, so let it come to rest.
   wait(1s)
   expect crowded_windows(tab, [".ending section"]) == []
+  for (width, height) in [(320, 568), (568, 320)] {
+    tab.resize(width, height)
+    boxes = tab.bounding_boxes(css(".ending section, footer dd, footer button"))
+    expect boxes.all(box => box.y >= 0.0 and box.y + box.height <= F64(height) + 0.5)
+  }
 }
 
 test "a hint moves neither the board nor the buttons" {

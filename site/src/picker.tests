@@ -80,7 +80,7 @@ test "a score that isn't a whole number is ignored, and the others outlast the n
   expect tab.is_visible("Make Hay, 0 stars")
 }
 
-test "today's sky can be won by its hints, and keeps its own stars" {
+test "today's sky can be won by its hints, for two stars of its own" {
   tab = open_game()
   choose(tab, "Sky of 2027-03-01")
   expect tab.texts(css("#skies, h2")) == ["Daily sky", "Sky of 2027-03-01"]
@@ -92,7 +92,7 @@ test "today's sky can be won by its hints, and keeps its own stars" {
   expect tab.texts(css("#moves")) == tab.texts(css("#par"))
   tab.reload()
   tab.click(css("#skies"))
-  expect tab.is_visible("Sky of 2027-03-01, 3 stars")
+  expect tab.is_visible("Sky of 2027-03-01, 2 stars")
   expect tab.texts(css("#earned")) == ["You have 0 of 54 stars."]
 }
 

@@ -22,6 +22,7 @@ pub live level = @session.level
 pub live game = @session.game
 pub live hint = @session.hint
 pub live is_hinted = @session.is_hinted
+pub live stars = @session.stars()
 
 // The layer that the arrow keys slide. There's none until one of them has been pressed.
 pub var chosen_layer: Size? = none

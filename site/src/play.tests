@@ -79,7 +79,8 @@ fn Model.follow(edit self, step: Step) {
       if next.play(Move { layer, direction }) is none { return }
       if next.outcome() == :watered {
         id = score_key(@front.level)
-        @best[id] = min(next.moves.size, @best.get(id) else Int.max_value())
+        forfeit = if @front.is_hinted and next.moves.size == @front.level.par { 1 } else { 0 }
+        @best[id] = min(next.moves.size + forfeit, @best.get(id) else Int.max_value())
       }
 
       @front.games.push(next)
@@ -244,6 +245,16 @@ test "a game's first hint is a change that's kept, and it counts against no othe
     :click(0, :left), :click(0, :left), :click(0, :left), :switch_tab, :choose(1),
     :switch_tab, :hint, :reload,
   ])
+}
+
+test "of two tabs that win the same sky, only the one that had a hint pays for it" {
+  set_time_limit(2m)
+  best = play_through([
+    :hint, :click(2, :right), :switch_tab, :click(2, :right), :switch_tab, :undo, :click(2, :right),
+    :choose(2), :click(0, :right), :hint, :switch_tab, :reload, :click(2, :left),
+  ])
+
+  expect best.get("First Drop") == 1 and best.get("Round the World") == 3
 }
 
 test "made skies mix with the others in two tabs, and each keeps its own game and score" {

@@ -63,6 +63,18 @@ test "a reload takes back neither a hint nor the Restart that ends it, even at t
   expect not is_hinted(tab)
 }
 
+test "a hinted game that comes back earns two stars, and they outlast a reload" {
+  tab = open_game()
+  choose(tab, "Virga")
+  slide(tab, "1R 1R")
+  tab.click("Hint")
+  tab.reload()
+  slide(tab, "2R")
+  tab.reload()
+  expect game(tab) == ["First Drop", "0"] and not is_hinted(tab)
+  expect earned(tab) == "You have 2 of 54 stars."
+}
+
 test "a made sky's game stays hinted by a link and under a new name, until it's opened afresh" {
   tab = open_game(address: link_to("One", sky_a))
   slide(tab, "1L")

@@ -66,6 +66,19 @@ test "a sky has one entry under its latest name, and removing that keeps its sco
   expect listed(tab) == ["Two, 2 stars"] and game(tab) == ["Two", "1"]
 }
 
+test "a made sky's hinted win earns two stars, and typing H for hay is no hint" {
+  tab = open_game()
+  open_maker(tab)
+  tab.press_in(css("#cell-1-3"), "h")
+  expect drawn(tab).ends_with("_ H _ _ _") and tab.stored(:local, "game") is none
+  draw(tab, sky_a)
+  tab.click("Play")
+  tab.click("Hint")
+  slide(tab, "1L 1R 2R 2L")
+  expect tab.is_visible("4 moves, with a hint. Win without one for three stars.")
+  expect listed(tab) == ["A Nameless Sky, 2 stars"] and earned(tab) == "You have 0 of 54 stars."
+}
+
 test "an entry can be played, shared and edited, and only playing brings it to the top" {
   set_time_limit(2m)
   tab = open_game(address: link_to("One", sky_a))

@@ -53,13 +53,13 @@ pub spec fn Level.is_open_after(self, moves: [Move]) -> Bool {
     and position_of(sky).after_all(moves).is_open()
 }
 
-pub fn Level.stars_for(self, moves: Int) -> Int {
+pub fn Level.stars_for(self, score: Int) -> Int {
   claim 1 <= result <= 3
-  claim (result == 3) == (moves <= @par) and (result == 2) == (moves == @par + 1)
+  claim (result == 3) == (score <= @par) and (result == 2) == (score == @par + 1)
 
-  stars_at_par(@par, moves)
+  stars_at_par(@par, score)
 }
 
-pub fn stars_at_par(par: Size, moves: Int) -> Int {
-  if moves <= par { 3 } else if moves == par + 1 { 2 } else { 1 }
+pub fn stars_at_par(par: Size, score: Int) -> Int {
+  if score <= par { 3 } else if score == par + 1 { 2 } else { 1 }
 }

@@ -1,4 +1,4 @@
-// The fewest moves in which the player has won each level, by its id.
+// The lowest score with which the player has won each level, by its id.
 import json { Json, RawJson }
 import ./level { Level }
 import ./session { Session }
@@ -43,7 +43,7 @@ pub fn read_scores(text: Str) -> Scores? {
         }
     }
 
-    if whole_number(entry.text()) is some(moves) { scores.best[title] = moves }
+    if whole_number(entry.text()) is some(score) { scores.best[title] = score }
   }
 
   scores
@@ -57,17 +57,26 @@ fn whole_number(text: Str) -> Int? {
   if number.is_finite() and number == number.floor() { number.to_int_clamped() } else { none }
 }
 
-// Keeps the session's count of moves for its level, if it has been won and that's the best so far.
+// Keeps the session's score for its level, if it has been won and that's the best so far.
 pub fn Scores.record(edit self, session: Session) {
   spec id = session.level.id()
   spec moves = session.game.moves.size
+  spec par = session.level.par
+  spec counted = if session.is_hinted and moves <= par { par + 1 } else { moves }
   claim if session.game.position().is_won() {
-    @best.get(id) == min(moves, (old @best).get(id) else moves)
+    @best.get(id) == min(counted, (old @best).get(id) else counted)
+      and @stars(session.level) == max((old self).stars(session.level), session.stars())
   } else {
     identical(self, old self)
   }
 
   claim every other: Text { other == id or @best.get(other) == (old @best).get(other) }
+
+  // No win lowers a sky's stars, and no hinted one brings its sky a third.
+  claim every level: Level { @stars(level) >= (old self).stars(level) }
+  claim if session.is_hinted {
+    @stars(session.level) <= max((old self).stars(session.level), 2)
+  }
 
   // A win changes no other sky's stars, whatever the two are called.
   claim every other: Level {
@@ -75,8 +84,8 @@ pub fn Scores.record(edit self, session: Session) {
   }
 
   if session.game.outcome() != :watered { return }
-  count = session.game.moves.size
-  @best[session.level.id()] = min(count, @best.get(session.level.id()) else count)
+  score = session.score()
+  @best[session.level.id()] = min(score, @best.get(session.level.id()) else score)
 }
 
 spec fn is_same_sky(one: Level, other: Level) -> Bool {
@@ -86,7 +95,7 @@ spec fn is_same_sky(one: Level, other: Level) -> Bool {
 
 // A level that hasn't been won has no stars.
 pub fn Scores.stars(self, level: Level) -> Int {
-  claim result == if @best.get(level.id()) is some(moves) { level.stars_for(moves) } else { 0 }
+  claim result == if @best.get(level.id()) is some(score) { level.stars_for(score) } else { 0 }
 
   level.stars_for(@best.get(level.id()) else return 0)
 }

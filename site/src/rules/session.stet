@@ -109,6 +109,21 @@ pub fn Session.ask_for_hint(edit self) {
   if @hint is not none { @is_hinted = true }
 }
 
+// What a win in this game is saved as. With a hint, it counts as at least one move over par.
+pub fn Session.score(self) -> Int {
+  if @is_hinted { max(@game.moves.size, @level.par + 1) } else { @game.moves.size }
+}
+
+// What this game earns, if it has been won.
+pub fn Session.stars(self) -> Int {
+  spec moves = @game.moves.size
+  claim (result == 3) == (moves <= @level.par and not @is_hinted)
+  claim (result == 2) == (moves == @level.par + 1 or (moves <= @level.par and @is_hinted))
+  claim (result == 1) == (moves > @level.par + 1)
+
+  @level.stars_for(@score())
+}
+
 // So the page never says "it can't be done in fewer" of a level that a player could win sooner.
 pub proof fn par_is_never_beaten(session: Session) {
   require session.level.has_true_par() and session.game.position().is_won()
