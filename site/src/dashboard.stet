@@ -17,7 +17,11 @@ pub view Dashboard() {
     </dl>
     <Water/>
     <div class="buttons">
-      <button disabled={play.is_over} on.click={play.ask_for_hint()}>
+      <button
+        data-tip="With a hint, two stars at most"
+        disabled={play.is_over}
+        on.click={play.ask_for_hint()}
+      >
         <Icon name={icons.lightbulb}/>"Hint"
       </button>
       <button disabled={@moves == 0} on.click={play.take_back()}>

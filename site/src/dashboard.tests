@@ -1,4 +1,4 @@
-import test_tabs { BrowserTab, css, wait }
+import test_tabs { BrowserTab, css, role, wait }
 import ./helpers { card_stars, choose, ground, is_hinted, layer, moves, open_game, slide }
 
 with test_tabs
@@ -117,4 +117,13 @@ test "a lost game is hinted until it's tried again" {
   expect is_hinted(tab)
   tab.click("Try again")
   expect not is_hinted(tab)
+}
+
+test "the Hint button's tooltip and the help say what a hint costs" {
+  tab = open_game()
+  tab.hover("Hint")
+  wait(1s)
+  expect tab.texts(role(:tooltip)) == ["With a hint, two stars at most"] and not is_hinted(tab)
+  tab.click("How to play")
+  expect tab.has_text(role(:dialog), "a win that used one earns two stars at most.")
 }

@@ -25,7 +25,9 @@ pub view Help(on.close) {
       <Entry name="The hay" piece={:ground(:hay)}>"is spoiled by a single drop."</Entry>
     </ul>
     <p>
-      "Par is the fewest moves that can win. It earns three stars, and one move more earns two."
+      "Par is the fewest moves that can win. It earns three stars, and one move more earns two. "
+      "Hints are unlimited, but a win that used one earns two stars at most. "
+      "Undo doesn't take a hint back, but Restart begins a new game without it."
     </p>
     <div class="keys"><shortcuts.Sheet commands={keys.commands}/></div>
   </Modal>
