@@ -66,7 +66,8 @@ its moves and whether it's hinted, so a game's first hint is a change.
   Either way it counts as a choice, so that tab's game is the one that's kept. A visit, a forecast
   and any further hint keep nothing. Restart and choosing another sky drop the moves.
 - One tab never changes the game that's open in another. If storage is full or blocked, play goes
-  on, and only a win or the sound switch brings a notice that it wasn't saved.
+  on, and only a win or the sound switch brings a notice that it wasn't saved. If a game's
+  first hint can't be saved, no game is kept, so that it can't come back without the hint.
 
 **A score** is a win's count of moves, except that a hinted win in par scores one more. Each sky's
 lowest is saved, and its stars follow from that. So stars from before hints counted all stand.

@@ -16,6 +16,10 @@ await withTab(async (tab) => {
   await tab.until("document.querySelector('.ending h3') !== null");
   assert.equal(await tab.text(".ending p"), "1 move, and it can't be done in fewer.");
 
+  for (const key of ["r", "h", "ArrowRight"]) await tab.press(key);
+  await tab.until("document.querySelector('.ending h3') !== null");
+  assert.equal(await tab.text(".ending p"), "1 move, with a hint. Win without one for three stars.");
+
   await tab.visit();
   assert.deepEqual([await tab.text("h2"), await tab.text("#moves")], ["First Drop", "0"]);
 

@@ -26,6 +26,7 @@ claim never uses Scores.record except [saved.record_win]
 claim never uses Storage.set except [
   saved.record_win,
   saved.keep_game,
+  saved.keep_hinted_game,
   saved.list_sky,
   saved.forget_sky,
   saved.toggle_sound,

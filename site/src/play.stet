@@ -117,7 +117,7 @@ pub fn choose_layer(step: Int) {
 pub fn ask_for_hint() {
   was_hinted = @is_hinted
   @session.ask_for_hint()
-  if @is_hinted and not was_hinted { saved.keep_game(@session) }
+  if @is_hinted and not was_hinted { saved.keep_hinted_game(@session) }
 }
 
 pub fn grab(layer: Size, pointer: Int, x: F64) {

@@ -244,6 +244,7 @@ test "a game's first hint is a change that's kept, and it counts against no othe
     :restart, :switch_tab, :hint, :reload,
     :click(0, :left), :click(0, :left), :click(0, :left), :switch_tab, :choose(1),
     :switch_tab, :hint, :reload,
+    :hint, :switch_tab, :hint, :reload,
   ])
 }
 

@@ -26,6 +26,12 @@ pub fn record_win(session: Session) {
 
 pub fn keep_game(session: Session) { @saved_game.set(KeptGame.of(session)) }
 
+// The earlier copy goes first, so that it can't come back without its hint if storage is full.
+pub fn keep_hinted_game(session: Session) {
+  _ = Storage.set(:local, "game", none)
+  keep_game(session)
+}
+
 pub fn list_sky(level: Level) { @saved_shelf.change(it => shelve(edit it, level)) }
 
 pub fn forget_sky(chart: Str) { @saved_shelf.change(it => unshelve(edit it, chart)) }

@@ -158,3 +158,15 @@ test "with storage full, play goes on, and only a win brings a notice" {
   tab.reload()
   expect game(tab) == ["Virga", "2"] and tab.browser_messages().is_empty()
 }
+
+test "with storage full, a hinted game carries on, and never comes back without its hint" {
+  tab = open_game(address: link_to("One", sky_a))
+  slide(tab, "1L")
+  tab.set_storage_full(true)
+  tab.click("Hint")
+  wait(1s)
+  tab.visit(link_to("Two", sky_a))
+  expect game(tab) == ["Two", "1"] and is_hinted(tab) and not tab.screen().contains("saved")
+  tab.reload()
+  expect game(tab) == ["First Drop", "0"]
+}
