@@ -171,8 +171,12 @@ These hold for a sky of any size, and the claims are in site/src/rules and site/
   drags, Undo, Restart and changes of level led to it, and any hint that's showing is true of it. A
   move adds just that move, Undo takes off just the last, Restart takes off all, and a hint changes
   none. Which of those a click, a key or a drag asks for is only tested.
+- **A game is hinted** whenever a hint is showing, and asking makes it so just when one is shown.
+  Asking when it's over changes nothing. Moves and Undo leave it as hinted as it was, and it isn't
+  hinted after Restart or in a sky that's opened afresh. Showing "Hinted" is only tested.
 - **A made sky that's being played** can be won in its par and in no fewer, whatever link or saved
-  text it came from. Opening one carries on just an unfinished game that has the same chart.
+  text it came from. Opening one carries on just an unfinished game that has the same chart, hinted
+  if it was.
 - **A verdict is true,** and the first that applies. "Too big" is said just when the count of
   positions is over 20,000, but that count is only tested, and so are the verdict's words.
 - **A link** is given just for a sky that has a par, and reads back as exactly its name and chart.
@@ -183,17 +187,17 @@ These hold for a sky of any size, and the claims are in site/src/rules and site/
   Undo, copying, trimming and keeping the draft are only tested.
 - **Adding a sky to "Your skies"** puts it first, in place of any entry with its chart, and removing
   one leaves the others. When that's done, and reading the saved list, are only tested.
-- **A game that comes back** is its level's start with just the kept moves played, and has no hint.
-  It comes back if the rules allow every move and it wasn't won, and otherwise the first unwon level
-  opens with no moves. The level has the kept title, and a made one the kept chart, but finding it
-  by that title is only tested. So are when a game is kept, its trip through the browser's storage,
-  and that the page opens on it.
+- **A game that comes back** is its level's start with just the kept moves played, and no hint showing.
+  It's hinted just if it was when it was kept. It comes back if the rules allow every move and it
+  wasn't won, and otherwise the first unwon level opens with no moves. The level has the kept title,
+  and a made one the kept chart, but finding it by that title is only tested. So are when a game is
+  kept, as at its first hint, its trip through the browser's storage, and that the page opens on it.
 - **A forecast** has just the drops that its move would let fall, each stopping where rule 3 says,
   and none for a move that would be refused. Working it out can't change the game. Which move a key
   or a drag forecasts, and that holding a layer makes no move, are only tested.
 - **Only a win records a score,** and only as a move is made, so a game's coming back records none.
-  It's that game's count of moves, under that level's title, or a made sky's chart. The lower of the
-  old and new counts is kept, and no other sky's stars change, even if it has the same name or is
+  It's that game's score, as above, under that level's title, or a made sky's chart. The lower of
+  the old and new is kept, and no other sky's stars change, even if it has the same name or is
   one of the eighteen with the same cells. Only that, the sound switch, and keeping the game, the
   draft and "Your skies" save anything. What they put in the browser is only tested: that every win
   is added to the scores already there, and that the others leave those alone. So is that no two of
@@ -201,8 +205,10 @@ These hold for a sky of any size, and the claims are in site/src/rules and site/
 - **Saved scores** that can be read as a whole are read unchanged. Otherwise each title gets what
   its own entry reads as, whatever the others hold. Telling a whole number from anything else is
   only tested, and so is that the page reads its scores this way.
-- **Stars** follow from the best count of moves and par, as above. Finding the first level that has
-  no score is proved too.
+- **Stars.** A win earns three just when it takes no more than par and its game isn't hinted, and
+  two or one as above. Its sky then has those or the stars that it had, whichever is more, and
+  no win lowers any sky's. Putting them on the card and in the list, and adding them up, are only
+  tested. Finding the first level that has no score is proved too.
 
 The proofs are about calls that don't panic, and a level's start is whatever its chart is read as.
 The claims on which code may save a score are in app.stet and saved.stet, and rest on Stet's
@@ -217,8 +223,8 @@ experimental model of a page.
 - **The two seconds.** A script times the slowest skies that a random search found, in Chromium.
   Here a verdict took at most 0.3 s and a hint 0.1 s. A link took 0.6 s, with loading the page and
   checking a kept game that was as slow. With the processor slowed four times, that link took 2.0 s.
-- **What the page says and does.** Mixes of clicks, drags, forecasts, Undo, Restart, changes of
-  level, links and reloads in two tabs are compared with a plain model, step by step, with the
+- **What the page says and does.** Mixes of clicks, drags, forecasts, hints, Undo, Restart, changes
+  of level, links and reloads in two tabs are compared with a plain model, step by step, with the
   scores and the list that they save. Other tests play with storage full, and with it blocked.
 - **The picture.** Tests read cells, clouds' drops, gardens, hay and the forecast back from the
   canvas's pixels. Others check that the animation ends on the sky that the rules gave.
