@@ -187,11 +187,12 @@ These hold for a sky of any size, and the claims are in site/src/rules and site/
   Undo, copying, trimming and keeping the draft are only tested.
 - **Adding a sky to "Your skies"** puts it first, in place of any entry with its chart, and removing
   one leaves the others. When that's done, and reading the saved list, are only tested.
-- **A game that comes back** is its level's start with just the kept moves played, and no hint showing.
-  It's hinted just if it was when it was kept. It comes back if the rules allow every move and it
-  wasn't won, and otherwise the first unwon level opens with no moves. The level has the kept title,
-  and a made one the kept chart, but finding it by that title is only tested. So are when a game is
-  kept, as at its first hint, its trip through the browser's storage, and that the page opens on it.
+- **A game that comes back** is its level's start with just the kept moves played, and no hint
+  showing. It's hinted just if it was when it was kept. It comes back if the rules allow every move
+  and it wasn't won, and otherwise the first unwon level opens with no moves. The level has the kept
+  title, and a made one the kept chart, but finding it by that title is only tested. So are when a
+  game is kept (as at its first hint), its trip through the browser's storage, and that the page
+  opens on it.
 - **A forecast** has just the drops that its move would let fall, each stopping where rule 3 says,
   and none for a move that would be refused. Working it out can't change the game. Which move a key
   or a drag forecasts, and that holding a layer makes no move, are only tested.
