@@ -152,68 +152,76 @@ doesn't count as opening it.
 
 ## What's proved
 
-These hold for a sky of any size, and the claims are in site/src/rules and site/src/levels.
+The proofs cover the game's rules, for a sky of any size. **They stop short of the page and the
+browser.** So for every rule below, these are only tested: what a click, a key or a drag asks for,
+what's then shown, when something is saved, and its trip through storage or the address bar.
 
-- Every move follows rules 1 to 6: which cells slide, which clouds rain, in what order, where each
-  drop stops, and what every cell and plot holds afterward.
-- A game is won, lost or still open just as rule 7 says. A move is refused only if the game is over
-  or there's no such layer, and a refused move changes nothing.
+**Playing**
+
+- Every move follows rules 1 to 6, and a game is won, lost or still open as rule 7 says. A move is
+  refused only if the game is over or there's no such layer, and then nothing changes.
 - The counts of water in clouds, in the air and on the ground are right, and add up to the total.
-  Putting them on the page is only tested.
-- **The solver** always ends. Its route wins, no shorter one does, and it finds none only if no
-  moves at all would win. How long it takes isn't proved.
-- **A hint is true.** Its move starts a shortest win, of the length that it gives. If it says that
-  there's no way to win, there isn't, and it names the fewest moves to undo before there is. An open
-  game always has a hint, if its level can be won. Putting a hint into words is only tested.
-- **The daily sky's par** is the fewest moves that win it, and is at least five. That a sky is found
-  for each date is only tested, on 90 dates.
-- **The game in hand** is always its level's start with its moves played, whatever mix of moves,
-  drags, Undo, Restart and changes of level led to it, and any hint that's showing is true of it. A
-  move adds just that move, Undo takes off just the last, Restart takes off all, and a hint changes
-  none. Which of those a click, a key or a drag asks for is only tested.
-- **A game is hinted** whenever a hint is showing, and asking makes it so just when one is shown.
-  Asking when it's over changes nothing. Moves and Undo leave it as hinted as it was, and it isn't
-  hinted after Restart or in a sky that's opened afresh. Showing "Hinted" is only tested.
-- **A made sky that's being played** can be won in its par and in no fewer, whatever link or saved
-  text it came from. Opening one carries on just an unfinished game that has the same chart, hinted
-  if it was.
-- **A verdict is true,** and the first that applies. "Too big" is said just when the count of
-  positions is over 20,000, but that count is only tested, and so are the verdict's words.
-- **A link** is given just for a sky that has a par, and reads back as exactly its name and chart.
-  Those are then the name and chart of the level that's made from it. Its trip through the clipboard
-  and the address bar is only tested, and so is refusing one that's cut short.
-- **The draft** always has 3 to 6 columns and 2 to 5 layers. Placing changes just one cell or plot,
-  and resizing keeps those that remain and adds dry air and sand. A name has 1 to 30 characters.
-  Undo, copying, trimming and keeping the draft are only tested.
-- **Adding a sky to "Your skies"** puts it first, in place of any entry with its chart, and removing
-  one leaves the others. When that's done, and reading the saved list, are only tested.
-- **A game that comes back** is its level's start with just the kept moves played, and no hint
-  showing. It's hinted just if it was when it was kept. It comes back if the rules allow every move
-  and it wasn't won, and otherwise the first unwon level opens with no moves. The level has the kept
-  title, and a made one the kept chart, but finding it by that title is only tested. So are when a
-  game is kept (as at its first hint), its trip through the browser's storage, and that the page
-  opens on it.
-- **A forecast** has just the drops that its move would let fall, each stopping where rule 3 says,
-  and none for a move that would be refused. Working it out can't change the game. Which move a key
-  or a drag forecasts, and that holding a layer makes no move, are only tested.
-- **Only a win records a score,** and only as a move is made, so a game's coming back records none.
-  It's that game's score, as above, under that level's title, or a made sky's chart. The lower of
-  the old and new is kept, and no other sky's stars change, even if it has the same name or is
-  one of the eighteen with the same cells. Only that, the sound switch, and keeping the game, the
-  draft and "Your skies" save anything. What they put in the browser is only tested: that every win
-  is added to the scores already there, and that the others leave those alone. So is that no two of
-  the eighteen share a title.
-- **Saved scores** that can be read as a whole are read unchanged. Otherwise each title gets what
-  its own entry reads as, whatever the others hold. Telling a whole number from anything else is
-  only tested, and so is that the page reads its scores this way.
-- **Stars.** A win earns three just when it takes no more than par and its game isn't hinted, and
-  two or one as above. Its sky then has those or the stars that it had, whichever is more, and
-  no win lowers any sky's. Putting them on the card and in the list, and adding them up, are only
-  tested. Finding the first level that has no score is proved too.
+- A game is always its sky's start with its moves played. A move adds only that move, Undo takes off
+  only the last, Restart takes off all, and a hint changes none.
+- A forecast has exactly the drops that its move would let fall, and where each would stop. Working
+  it out can't change the game.
 
-The proofs are about calls that don't panic, and a level's start is whatever its chart is read as.
-The claims on which code may save a score are in app.stet and saved.stet, and rest on Stet's
-experimental model of a page.
+**Hints and par**
+
+- The solver always finishes. It finds a shortest win if there's any win at all.
+- A hint is true for as long as it shows. Its move starts a shortest win, of the length that it
+  gives. If it says that there's no way to win, there isn't, and it names the fewest moves to undo.
+- An open game always has a hint, if its sky can be won. Asking when it's over changes nothing.
+- Asking makes a game hinted if a hint is given, and not otherwise. Moves and Undo leave that as it
+  was. After Restart, or in a sky that's opened afresh, the game isn't hinted.
+- The daily sky's par is the fewest moves that win it, and is at least five. That a sky is found for
+  each date is only tested, on 90 dates.
+
+**Stars**
+
+- A win earns three stars if it takes no more than par and its game isn't hinted. Any other win
+  earns two or one, as the rules say.
+- Only a winning move can record a score, so a game that comes back records none. That every win
+  does get recorded and saved is only tested, and REVIEWS.md has a case where one isn't saved.
+- Recording a win leaves its sky with those stars or the ones that it had, whichever is more. No
+  other sky's stars change. A made sky is separate from any other with its name, and from one of the
+  eighteen with its cells. That no two of the eighteen share a title is only tested, and so is
+  adding up the stars.
+- Good saved scores are read unchanged. A bad entry doesn't spoil the others, so long as the text is
+  still a list of scores with no title twice. Telling a good entry from a bad one is only tested.
+- Nothing saves to the browser but a win, the sound switch, the kept game, the draft and "Your
+  skies". That the last four leave the scores alone is only tested.
+
+**A game that comes back**
+
+- It's its sky's start with exactly the kept moves played. It's hinted if it was when it was kept,
+  and not otherwise, and no hint is showing.
+- It comes back if its sky is found, the rules allow every move, and it wasn't won. Otherwise the
+  first unwon sky opens, with no moves.
+- The sky has the kept title, and a made one has the kept cells and ground. That a sky which exists
+  is always found is only tested.
+
+**Made skies**
+
+- One that's being played can be won in its par and in no fewer, whatever link or saved text it came
+  from.
+- Opening one carries on an earlier game if that's unfinished and has the same cells and ground, and
+  the game stays as hinted as it was. Otherwise it starts afresh. Which earlier game is looked at,
+  the tab's or the kept one, is only tested.
+- A verdict is true, and the first that applies. "Too big" means that the count of positions is over
+  20,000, but the counting is only tested.
+- Only a sky with a par gets a link, and the link reads back as exactly that sky and name. That
+  every sky with a par in the maker can be played and shared is only tested, and so is refusing a
+  link that's cut short.
+- The draft always has 3 to 6 columns and 2 to 5 layers, and a name has 1 to 30 characters. Placing
+  changes one cell or plot. Resizing keeps those that remain, and adds dry air and sand. Undo,
+  copying and trimming are only tested.
+- Adding a sky to "Your skies" puts it first, in place of any entry that it had. Removing one leaves
+  the others.
+
+The proofs don't rule out a panic or say how long anything takes, and they take a sky's start to be
+whatever its chart is read as. The claims are in rules/, levels/ and made/, under site/src. Those on
+which code may save are in app.stet and saved.stet, and rest on Stet's experimental model of a page.
 
 ## What's only tested
 
