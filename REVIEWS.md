@@ -59,3 +59,55 @@ Virga and reload, and there's only the second, though the third was opened when 
   s.
 
 Not tried: other browsers, a real phone, sound and a screen reader.
+
+## 2027-01-09, a second look, at c0801fb
+
+One small bug, in a made sky's name. All of this was seen in the built page, in Chromium. The code
+hasn't changed since the review above, so its bug is still open.
+
+### Bug: a long name can end in a letter from past its thirtieth character
+
+Open "Make a sky", and type "The long dry road back to the garden" into the name, a key at a time.
+Its thirtieth character is the space before "garden".
+
+**The right answer:** the sky is called "The long dry road back to the". README.md says that the
+field drops whatever is past the thirtieth, and pasting the same text does give that name.
+
+**What it did:** typing "g" took the space away, and the "a" was then accepted, which left "The long
+dry road back to thea". That name outlasted a reload, went into the link, and was the sky's title in
+play and in "Your skies". Likewise, "Rain on the roof of my little house" became "Rain on the roof
+of my littleo".
+
+### For the owner to decide
+
+- **In high contrast, the maker's cells can't be seen.** With forced colors, which were emulated, a
+  light theme shows a blank draft as nothing at all, and a dark one shows only the air's dots.
+  Neither shows the ground's empty plots, the piece for sand, or which pieces are chosen. The game
+  and the list can still be read.
+- **"Remove" is final at one press,** with no question and no Undo. A sky that isn't also open, in
+  the draft or in a link has to be drawn again.
+- **Typing inside a name pushes its end off.** Put "old tin " before "roof" in "Rain on the roof of
+  the barn", and delete it again. What's left is "Rain on the roof of th".
+- **Without WebAssembly, the page is blank,** as in Chromium with `--js-flags=--jitless`. README.md
+  says that it's needed, but someone who was sent a link is told nothing.
+- **Large text runs off a narrow window.** With the browser's font at 24 px, in 390 by 664, the
+  count of water is cut off at the right, and the page scrolls sideways.
+
+### Tried, with nothing wrong
+
+- **Coming back:** Back to a cached page after later wins and edits, a tab that was frozen while
+  another changed the draft, storage cleared by another tab, and quitting the browser in a hinted
+  game.
+- **Drags:** one let go outside the window, with a second button down, after Select All, after a
+  long touch, as the window turns, and as a link arrives.
+- **Quick presses:** double clicks and taps on every tile and on Play, which never reached the board
+  behind, and runs of them on arrows, Undo and the maker's sizes, which all counted.
+- **All eighteen,** in order, by their hints and "Next sky". Each was won in par, for 36 stars.
+- **The daily sky** in six time zones and locales, and over a change of date. On 120 dates, its copy
+  in the maker had the same par.
+- **The maker:** Japanese composed at the name's limit, the real clipboard, and 400 edits of a
+  sky of 6 by 5. None took over 0.12 s, and memory didn't grow.
+- **Sound and reading aloud,** from the inside only. No note started after Undo, Restart or muting.
+  The accessibility tree had the right sky, hint and counts, and the card's button got the focus.
+
+Not tried: other browsers, a real phone, listening to the sound, and a real screen reader.
