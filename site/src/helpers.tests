@@ -1,7 +1,7 @@
 // Steps that the page tests share.
 import codec
 import json
-import test_tabs { BrowserTab, css, open_blank_tab, role, wait }
+import test_tabs { BrowserTab, css, in_row, open_blank_tab, role, wait }
 import ./made/helpers as made { chart_of }
 
 // Few frames make a wait quick.
@@ -68,6 +68,24 @@ pub fn earned(tab: BrowserTab) -> Text {
   text = tab.texts(css("#earned")).join("")
   tab.click("Close")
   text
+}
+
+// The name and stars of each of "Your skies".
+pub fn listed(tab: BrowserTab) -> List<Text> {
+  tab.click(css("#skies"))
+  names = List.filled_by(tab.count(css("#yours li")), i => {
+    tab.name_of(css("#yours li:nth-child({i + 1}) .sky"))
+  })
+
+  tab.click("Close")
+  names
+}
+
+// Takes a sky off "Your skies".
+pub fn remove(tab: BrowserTab, name: Str) {
+  tab.click(css("#skies"))
+  tab.click(in_row(name, "Remove"))
+  tab.click("Close")
 }
 
 // The open sky's title, and the count of moves.

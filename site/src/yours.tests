@@ -1,21 +1,10 @@
 import test_tabs { BrowserTab, css, in_row, role }
 import ./helpers {
-  draw, drawn, earned, game, link_to, open_game, open_maker, slide, verdict, water,
+  draw, drawn, earned, game, link_to, listed, open_game, open_maker, slide, verdict, water,
 }
 import ./made/helpers as made { sky_a }
 
 with test_tabs
-
-// Each entry's name and stars.
-fn listed(tab: BrowserTab) -> List<Text> {
-  tab.click(css("#skies"))
-  names = List.filled_by(tab.count(css("#yours li")), i => {
-    tab.name_of(css("#yours li:nth-child({i + 1}) .sky"))
-  })
-
-  tab.click("Close")
-  names
-}
 
 fn play_as(tab: BrowserTab, name: Str) {
   tab.type("Name", name)

@@ -5,6 +5,10 @@ import ./grid { Grid }
 // The ticket's sky A, whose par is 4.
 pub const sky_a = ". . 5 . . / . . . . . / . . . . . / _ H 1 H _"
 
+// Two smaller ones, which are won in par by 1L 1R 2R.
+pub const sky_b = ". . 5 . . / . . . . . / _ H 1 H _"
+pub const sky_c = ". . 3 . . / . . . . . / _ _ 1 _ _"
+
 // A chart as the maker writes it, from one that's on a line with slashes between its rows.
 pub fn chart_of(rows: Str) -> Text { rows.replace(" ", "").replace("/", "\n") }
 
