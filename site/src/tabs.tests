@@ -1,6 +1,8 @@
 // What two tabs save between them, when storage has been full for a while.
-import test_tabs
+import random { Rng }
+import test_tabs { BrowserTab, css }
 import ./helpers { choose, earned, link_to, listed, open_game, remove, slide }
+import ./levels/campaign
 import ./made/helpers as made { sky_a, sky_b, sky_c }
 
 with test_tabs
@@ -44,4 +46,132 @@ test "saving it doesn't bring back a sky that another tab has removed" {
   tab.visit(link_to("Three", sky_c))
   tab.reload()
   expect listed(tab) == ["Three, 0 stars", "Two, 0 stars"]
+}
+
+const skies: List<Text> = [sky_a, sky_b, sky_c]
+
+// Wins on the first three levels, with their stars.
+const wins: List<(Size, Text, Int)> = [
+  (0, "3R", 3), (0, "2L 3R", 2), (1, "1R 1R 2R", 3), (2, "1R 3L", 3),
+]
+
+type Step = win(Size) | open(Size) | remove(Size) | set_full(Bool) | switch_tab | reload
+
+// The three levels' stars, and the name of each of the three skies, if it's listed.
+data Progress { stars: List<Int> = [0, 0, 0], names: List<Text?> = [none, none, none] }
+
+// What a tab has done and couldn't save. A sky that it removed has no name.
+data Unsaved { stars: List<Int> = [0, 0, 0], names: Map<Size, Text?> = Map() }
+
+data Model {
+  saved: Progress = Progress {},
+  front: Unsaved = Unsaved {},
+  behind: Unsaved = Unsaved {},
+  is_full: Bool = false,
+}
+
+fn Model.seen_with(self, unsaved: Unsaved) -> Progress {
+  Progress {
+    stars: List.filled_by(3, level => max(@saved.stars[level], unsaved.stars[level])),
+    names: List.filled_by(3, sky => unsaved.names.get(sky) else @saved.names[sky]),
+  }
+}
+
+fn Model.win(edit self, level: Size, stars: Int) {
+  @front.stars[level] = max(@front.stars[level], stars)
+  if not @is_full { @saved.stars = @seen_with(@front).stars }
+}
+
+// What's saved about a sky overrules whatever the other tab had yet to save about it.
+fn Model.rename(edit self, sky: Size, name: Text?) {
+  @front.names[sky] = name
+  if @is_full { return }
+  names = @seen_with(@front).names
+  for each_sky in 0..3 {
+    if names[each_sky] != @saved.names[each_sky] { _ = @behind.names.swap_remove(each_sky) }
+  }
+
+  @saved.names = names
+  @front.names.clear()
+}
+
+fn expect_to_see(tab: BrowserTab, progress: Progress) {
+  tab.click(css("#skies"))
+  for level, stars in progress.stars {
+    expect tab.is_visible("{campaign.levels[level].title}, {stars.with_noun("star", "stars")}")
+  }
+
+  expect tab.texts(css("#yours .title")).sorted() == progress.names.filter_map(it => it).sorted()
+  tab.click("Close")
+}
+
+fn play_through(steps: [Step]) {
+  var tabs = [open_game(), open_game()], model = Model {}
+  for number, step in steps {
+    tab = tabs[0]
+    match step {
+      :win(index) => {
+        (level, moves, stars) = wins[index]
+        tab.click(css("#skies"))
+        tab.click(css(".tiles:first-of-type .tile:nth-child({level + 1})"))
+        slide(tab, moves)
+        if tab.is_visible("Dismiss") { tab.click("Dismiss") }
+        model.win(level, stars)
+      }
+      :open(sky) => {
+        tab.visit(link_to("Step {number}", skies[sky]))
+        model.rename(sky, "Step {number}")
+      }
+      :remove(sky) => {
+        remove(tab, model.seen_with(model.front).names[sky] else continue)
+        model.rename(sky, none)
+      }
+      :set_full(is_full) => {
+        for each_tab in tabs { each_tab.set_storage_full(is_full) }
+
+        model.is_full = is_full
+        continue
+      }
+      :switch_tab => {
+        tabs.reverse()
+        model = Model { ..model, front: model.behind, behind: model.front }
+        continue
+      }
+      :reload => {
+        tab.reload()
+        model.front = Unsaved {}
+      }
+    }
+
+    expect_to_see(tab, model.seen_with(model.front))
+  }
+
+  expect_to_see(tabs[1], model.seen_with(model.behind))
+  expect_to_see(open_game(), model.saved)
+}
+
+// A few steps in one tab, with storage full or not.
+fn any_spell(edit rng: Rng, is_full: Bool) -> List<Step> {
+  var steps: List<Step> = [:set_full(is_full)]
+  if rng.below(3) > 0 { steps.push(:switch_tab) }
+  for _ in 0..3 {
+    steps.push(match rng.below(12) {
+      0..=3 => :win(rng.below(wins.size))
+      4..=7 => :open(rng.below(3))
+      8..=10 => :remove(rng.below(3))
+      else => :reload
+    })
+  }
+
+  steps
+}
+
+test "however storage fills and empties, each tab saves all it can and undoes nothing of the other's" {
+  set_time_limit(4m)
+  var rng = random.new(each(0..4))
+  play_through(
+    [false, true, false, false, true, true, false, false].flat_map(
+      is_full => any_spell(edit rng, is_full)
+    )
+  )
 }
