@@ -77,6 +77,15 @@ other entry is ignored by itself. A number in quotes counts only if it's too lon
 hold. If the text isn't a list of scores at all, the stars start from nothing, and at the next win
 that text is kept under "scores.unread".
 
+**What a tab couldn't save** still shows there, beside whatever other tabs save, until it's closed
+or reloaded. Once there's room, its next win is saved along with the wins that weren't, and its next
+change to "Your skies" along with the changes that weren't. Two things always hold:
+
+- While storage has room, every win and every opened sky is saved.
+- No tab's saving undoes what another has saved or removed. If another tab has opened, renamed or
+  removed a sky meanwhile, that overrules what this one had yet to save about it. Opening the sky
+  that's already first, under the same name, changes nothing and so overrules nothing.
+
 **A forecast** shows just where a move's drops would stop, and changes nothing in the game.
 
 - Shift with ← or → shows the chosen layer slid one cell, with the forecast that a drag would show.
@@ -148,7 +157,8 @@ doesn't count as opening it.
 - Removing one keeps its score, and any game in it.
 - A saved entry that can't be read is ignored by itself. Its stars go by the par that was saved with
   it, but it's checked again before it's played or shared.
-- With storage full or blocked, making, playing and sharing go on, with no notice.
+- With storage full or blocked, making, playing and sharing go on, with no notice. A removal needs no
+  room, so it's saved even when storage is full.
 
 ## What's proved
 
@@ -182,7 +192,8 @@ what's then shown, when something is saved, and its trip through storage or the 
 - A win earns three stars if it takes no more than par and its game isn't hinted. Any other win
   earns two or one, as the rules say.
 - Only a winning move can record a score, so a game that comes back records none. That every win
-  does get recorded and saved is only tested, and REVIEWS.md has a case where one isn't saved.
+  does get recorded and saved is only tested.
+- Joining a tab's unsaved wins to the saved ones leaves each sky with the more stars of the two.
 - Recording a win leaves its sky with those stars or the ones that it had, whichever is more. No
   other sky's stars change. A made sky is separate from any other with its name, and from one of the
   eighteen with its cells. That no two of the eighteen share a title is only tested, and so is
@@ -218,6 +229,9 @@ what's then shown, when something is saved, and its trip through storage or the 
   copying and trimming are only tested.
 - Adding a sky to "Your skies" puts it first, in place of any entry that it had. Removing one leaves
   the others.
+- Joining a tab's unsaved list to another tab's keeps each entry that the other added or renamed,
+  and brings back none that it removed. Every other sky in this tab's list stays. The order is only
+  tested, and so is telling that the other tab opened a listed sky again.
 
 The proofs don't rule out a panic or say how long anything takes, and they take a sky's start to be
 whatever its chart is read as. The claims are in rules/, levels/ and made/, under site/src. Those on
@@ -234,7 +248,8 @@ which code may save are in app.stet and saved.stet, and rest on Stet's experimen
   checking a kept game that was as slow. With the processor slowed four times, that link took 2.0 s.
 - **What the page says and does.** Mixes of clicks, drags, forecasts, hints, Undo, Restart, changes
   of level, links and reloads in two tabs are compared with a plain model, step by step, with the
-  scores and the list that they save. Other tests play with storage full, and with it blocked.
+  scores and the list that they save. Another model follows two tabs as storage fills and empties.
+  Scripts play with the browser's storage really full, and with it blocked.
 - **The picture.** Tests read cells, clouds' drops, gardens, hay and the forecast back from the
   canvas's pixels. Others check that the animation ends on the sky that the rules gave.
 - **The controls:** dragging, interrupted touches, two fingers, keys, Undo, reloads and two tabs.

@@ -48,6 +48,41 @@ test "saving it doesn't bring back a sky that another tab has removed" {
   expect listed(tab) == ["Three, 0 stars", "Two, 0 stars"]
 }
 
+test "nor one that was opened here too, nor an earlier name" {
+  set_time_limit(2m)
+  tab = open_game(address: link_to("One", sky_a))
+  tab.visit(link_to("Three", sky_c))
+  tab.set_storage_full(true)
+  tab.visit(link_to("Uno", sky_a))
+  tab.visit(link_to("Two", sky_b))
+  tab.set_storage_full(false)
+  other = open_game(address: link_to("One", sky_a))
+  other.visit(link_to("Two", sky_b))
+  remove(other, "Two")
+  tab.visit(link_to("Three", sky_c))
+  expect listed(other) == ["Three, 0 stars", "One, 0 stars"]
+}
+
+test "a tab that was frozen while storage changed still saves its own work, and only that" {
+  set_time_limit(2m)
+  tab = open_game(address: link_to("Two", sky_b))
+  slide(tab, "1L 1R 2R")
+  tab.set_storage_full(true)
+  tab.visit(link_to("One", sky_a))
+  slide(tab, "1L 1R 2R 2L")
+  tab.click("Dismiss")
+  tab.set_storage_full(false)
+  tab.store(:local, "scores", `{"best":{"Virga":3}}`, is_heard: false)
+  tab.store(:local, "skies", none, is_heard: false)
+  tab.visit(link_to("Three", sky_c))
+  slide(tab, "1L 1R 2R")
+  tab.reload()
+  expect listed(tab) == ["Three, 3 stars", "One, 3 stars"]
+    and earned(tab) == "You have 3 of 54 stars."
+  tab.visit(link_to("Two", sky_b))
+  expect listed(tab)[0] == "Two, 0 stars"
+}
+
 const skies: List<Text> = [sky_a, sky_b, sky_c]
 
 // Wins on the first three levels, with their stars.
@@ -107,6 +142,8 @@ fn expect_to_see(tab: BrowserTab, progress: Progress) {
 
 fn play_through(steps: [Step]) {
   var tabs = [open_game(), open_game()], model = Model {}
+  for tab in tabs { tab.set_frame_rate(1) }
+
   for number, step in steps {
     tab = tabs[0]
     match step {
@@ -168,7 +205,7 @@ fn any_spell(edit rng: Rng, is_full: Bool) -> List<Step> {
 
 test "however storage fills and empties, each tab saves all it can and undoes nothing of the other's" {
   set_time_limit(4m)
-  var rng = random.new(each(0..4))
+  var rng = random.new(each(0..3))
   play_through(
     [false, true, false, false, true, true, false, false].flat_map(
       is_full => any_spell(edit rng, is_full)

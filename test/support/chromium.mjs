@@ -10,7 +10,8 @@ import { setTimeout as sleep } from "node:timers/promises";
 const loopback = "127.0.0.1";
 const contentTypes = { ".html": "text/html", ".js": "text/javascript", ".svg": "image/svg+xml" };
 
-// Runs the steps on a blank tab with nothing saved, and then closes all that it started.
+// Runs the steps on a blank tab with nothing saved, and then closes all that it started. They're
+// also given a function that opens another tab.
 export async function withTab(steps) {
   const server = await serveSite();
   const profile = await mkdtemp(join(tmpdir(), "rain-"));
@@ -21,13 +22,17 @@ export async function withTab(steps) {
   );
   const exited = once(browser, "exit");
   const send = connect(browser);
-  try {
+  async function openTab() {
     const { targetId } = await send("Target.createTarget", { url: "about:blank" });
     const { sessionId } = await send("Target.attachToTarget", { targetId, flatten: true });
     await send("Page.enable", {}, sessionId);
     const { address, port } = server.address();
     const url = `http://${address}:${port}/`;
-    await steps(new Tab(url, (method, params) => send(method, params, sessionId)));
+    return new Tab(url, (method, params) => send(method, params, sessionId));
+  }
+
+  try {
+    await steps(await openTab(), openTab);
   } finally {
     send("Browser.close").catch(() => browser.kill());
     await exited;
@@ -51,12 +56,21 @@ class Tab {
 
   // Loads the page afresh by a link to a sky, whose rows have slashes between them.
   async visitSky(name, rows) {
-    const design = JSON.stringify({ name, chart: rows.replaceAll("/", "\n") });
     await this.send("Page.navigate", { url: "about:blank" });
     await this.until("location.href === 'about:blank'");
-    await this.send("Page.navigate", { url: `${this.url}#${Buffer.from(design).toString("base64url")}` });
+    await this.followLink(name, rows);
+  }
+
+  // The same, but a page that's already open stays loaded.
+  async followLink(name, rows) {
+    await this.send("Page.navigate", { url: this.linkTo(name, rows) });
     await this.until(`location.href === "${this.url}"`);
     await this.frames(1);
+  }
+
+  linkTo(name, rows) {
+    const design = JSON.stringify({ name, chart: rows.replaceAll("/", "\n") });
+    return `${this.url}#${Buffer.from(design).toString("base64url")}`;
   }
 
   // Clicks the button that has this label or text. One in a dialog comes before one behind it.

@@ -33,6 +33,44 @@ pub fn unshelve(edit entries: List<Entry>, chart: Str) {
   entries.retain(entry => entry.design.chart != chart)
 }
 
+// Joins two tabs' changes to the list `base`. The other tab's are the later, so the skies that it
+// opened come first, and those that it removed stay removed.
+pub fn merge_shelves(base: [Entry], ours: [Entry], theirs: [Entry]) -> List<Entry> {
+  // Nothing that they saved or removed is undone.
+  claim every entry in theirs { base.has(entry) or result.has(entry) }
+  claim every entry in result {
+    lists(theirs, entry) or (ours.has(entry) and not lists(base, entry))
+  }
+
+  // Any other sky of ours is still there.
+  claim every entry in ours {
+    lists(result, entry) or (lists(base, entry) and not lists(theirs, entry))
+  }
+
+  opened = opened_since(base, theirs)
+  opened + ours.filter(
+    entry => not lists(opened, entry) and (lists(theirs, entry) or not lists(base, entry))
+  )
+}
+
+fn lists(entries: [Entry], sky: Entry) -> Bool {
+  entries.any(entry => entry.design.chart == sky.design.chart)
+}
+
+// The entries that are new or renamed, or have passed one that was ahead of them.
+fn opened_since(base: [Entry], entries: [Entry]) -> List<Entry> {
+  var opened = List<Entry>(), ahead = base.size
+  for entry in reverse entries {
+    if base[..ahead].find_last_where(it => it == entry) is some(place) {
+      ahead = place
+    } else {
+      opened.insert(0, entry)
+    }
+  }
+
+  opened
+}
+
 // Returns none if the text isn't a list. An entry that can't be read is left out, and so is a
 // second one for the same sky.
 pub fn read_shelf(text: Str) -> List<Entry>? {

@@ -36,3 +36,29 @@ test "half of a surrogate pair in a name is read as a replacement character" {
 }
 
 test "text that isn't a list can't be read" { expect read_shelf(each("", "7", "\{}", "[")) is none }
+
+type Drops = Int where 5 <= it <= 9
+type Change = open(Drops, name: Bool) | remove(Drops)
+
+fn after(entries: [Entry], changes: [Change]) -> List<Entry> {
+  var changed: List<Entry> = entries
+  for change in changes {
+    (:open(drops, _) | :remove(drops)) = change
+    sky = entry(if change is :open(_, true) { "A" } else { "B" }, sky_a.replace("5", "{drops}"))
+    unshelve(edit changed, sky.design.chart)
+    if change is :open(..) { changed.insert(0, sky) }
+  }
+
+  changed
+}
+
+test "hearing another tab's change is like making it here, after this tab's own" (
+  earlier: List<Change>,
+  own: List<Change>,
+  change: Change,
+) {
+  base = after([], earlier)
+  (ours, theirs) = (after(base, own), after(base, [change]))
+  expected = if theirs == base { ours } else { after(ours, [change]) }
+  expect merge_shelves(base, ours, theirs) == expected
+}

@@ -88,6 +88,27 @@ pub fn Scores.record(edit self, session: Session) {
   @best[session.level.id()] = min(score, @best.get(session.level.id()) else score)
 }
 
+// Each level's better score of the two.
+pub fn Scores.merged(self, other: Scores) -> Scores {
+  claim every id: Text {
+    result.best.get(id) == match (@best.get(id), other.best.get(id)) {
+      (some(one), some(another)) => some(min(one, another))
+      (one, none) => one
+      (none, another) => another
+    }
+  }
+
+  // No star is lost, and none is made up.
+  claim every level: Level {
+    result.stars(level) == max(@stars(level), other.stars(level))
+  }
+
+  var best = @best
+  for id, score in other.best { best[id] = min(score, best.get(id) else score) }
+
+  Scores { best }
+}
+
 spec fn is_same_sky(one: Level, other: Level) -> Bool {
   one.is_made == other.is_made
     and if one.is_made { one.chart == other.chart } else { one.title == other.title }
