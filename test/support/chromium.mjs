@@ -108,6 +108,26 @@ class Tab {
     return this.read(`document.querySelector("${selector}").textContent`);
   }
 
+  // What the screen shows of each match and a margin round it, as rows of [red, green, blue].
+  async pictures(selector, margin = 0) {
+    await this.read("Promise.allSettled(document.getAnimations().map((it) => it.finished))");
+    const { data } = await this.send("Page.captureScreenshot");
+    return this.read(`(async () => {
+      const png = Uint8Array.from(atob("${data}"), (it) => it.charCodeAt(0));
+      const pen = new OffscreenCanvas(innerWidth, innerHeight).getContext("2d");
+      pen.drawImage(await createImageBitmap(new Blob([png])), 0, 0);
+      return [...document.querySelectorAll(${JSON.stringify(selector)})].map((element) => {
+        const box = element.getBoundingClientRect();
+        const [x, y] = [box.left, box.top].map((it) => Math.round(it) - ${margin});
+        const [right, bottom] = [box.right, box.bottom].map((it) => Math.round(it) + ${margin});
+        const { data, width, height } = pen.getImageData(x, y, right - x, bottom - y);
+        const pixel = (index) => [...data.slice(index * 4, index * 4 + 3)];
+        return Array.from({ length: height }, (_, row) =>
+          Array.from({ length: width }, (_, column) => pixel(row * width + column)));
+      });
+    })()`);
+  }
+
   // `key` is what the key types, and `code` is its place on the keyboard.
   async press(key, code = key, { ctrl = false } = {}) {
     for (const type of ["keyDown", "keyUp"]) {
