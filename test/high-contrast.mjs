@@ -1,5 +1,5 @@
 #!/usr/bin/env node
-// Reads the maker back from pictures of the screen, with forced colors. A test tab has none.
+// Reads the maker and the help back from pictures of the screen, with forced colors. A test tab has none.
 import assert from "node:assert/strict";
 import { withTab } from "./support/chromium.mjs";
 
@@ -29,6 +29,15 @@ function ringBetween(before, after) {
   return changed.length / (2 * (before.length + before[0].length));
 }
 
+// The pictures in which more than the edge, of this width, isn't as it is in the other set.
+function unlike(pictures, others, edge = 7) {
+  const inside = (picture) => picture.slice(edge, -edge).flatMap((row) => row.slice(edge, -edge).flat());
+  return [...pictures.keys()].filter((index) => {
+    const [one, other] = [inside(pictures[index]), inside(others[index])];
+    return one.some((it, at) => Math.abs(it - other[at]) > 16);
+  });
+}
+
 await withTab(async (tab) => {
   const focus = (selector) => tab.read(`document.querySelector("${selector}").focus()`);
   const click = (selector) => tab.read(`document.querySelector("${selector}").click()`);
@@ -55,6 +64,26 @@ await withTab(async (tab) => {
     await focusName();
   }
 
+  // Each piece looks different when it's chosen, and again with the focus. So does each cell.
+  async function expectChoiceAndFocusToShow() {
+    const controls = ".easel :is(button, input)";
+    const names = await tab.read(`[...document.querySelectorAll("${controls}")].map((it) => it.ariaLabel)`);
+    for (const name of names) {
+      const control = `[aria-label='${name}']`;
+      const look = async () => (await tab.pictures(control, 6))[0];
+      await focusName();
+      let before = await look();
+      if (await tab.read(`document.querySelector("${control}").checked === false`)) {
+        await click(control);
+        const chosen = await look();
+        assert.ok(ringBetween(before, chosen) > 2, `${name} is seen to be chosen`);
+        before = chosen;
+      }
+      await focus(control);
+      assert.ok(ringBetween(before, await look()) > 0.5, `${name} is seen to have the focus`);
+    }
+  }
+
   const screen = { width: 800, height: 720, deviceScaleFactor: 1, mobile: false };
   await tab.send("Emulation.setDeviceMetricsOverride", screen);
   await tab.visit();
@@ -71,5 +100,18 @@ await withTab(async (tab) => {
     await focusName();
     assert.ok(ringBetween(emptyCell, (await tab.pictures("#cell-0-0"))[0]) > 3, "the cloud shows");
     assert.ok(ringBetween(unchosen, (await tab.pictures(cloud, 3))[0]) > 2, "it's seen to be chosen");
+
+    // A canvas keeps its own colors, so each has to keep what it's painted to be seen against.
+    async function expectPicturesAsUsual(where) {
+      await setColors("none", theme);
+      const usual = await tab.pictures("dialog canvas");
+      await setColors("active", theme);
+      assert.deepEqual(unlike(await tab.pictures("dialog canvas"), usual), [], `${where}, ${theme}`);
+    }
+
+    await expectPicturesAsUsual("the maker");
+    await expectChoiceAndFocusToShow();
+    for (const name of ["Close", "How to play"]) await tab.click(name);
+    await expectPicturesAsUsual("the help");
   }
 });
