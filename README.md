@@ -101,6 +101,9 @@ other letter, or a vowel or tone mark as in Thai, goes by its place on an Americ
 **With reduced motion,** the clouds are still, the hinted arrow is lit steadily, and the canvas is
 painted only while its picture changes. A move's rain still falls, since it shows what happened.
 
+**With forced colors,** the pictures in the maker and the help keep their own colors. Each cell, plot
+and piece has a line round it, a chosen piece has a thick one, and the focus is dashed.
+
 ## Made skies
 
 **The maker** is under "Make a sky", in the list of skies. Choose a piece of air and a piece of
@@ -256,6 +259,8 @@ which code may save are in app.stet and saved.stet, and rest on Stet's experimen
   Other layouts are tested with the key events that they'd send, and not with a real keyboard.
 - **Reduced motion.** After each kind of change, the painting stops, and leaves just what a fresh
   painting would. The page still looks for a change in every frame.
+- **Forced colors,** emulated in a light theme and a dark one. Pictures of the screen show each cell,
+  plot and piece, what's in it, and each choice and focus. No real high-contrast theme was tried.
 - **The layout.** On every level, and for every kind of ending, no part of the page covers another
   or runs off the side. That's measured in twelve windows, from 320 by 256 to 1280 by 800. So
   are the maker, the list, and made skies with the widest name and the most water.

@@ -67,20 +67,21 @@ await withTab(async (tab) => {
   // Each piece looks different when it's chosen, and again with the focus. So does each cell.
   async function expectChoiceAndFocusToShow() {
     const controls = ".easel :is(button, input)";
-    const names = await tab.read(`[...document.querySelectorAll("${controls}")].map((it) => it.ariaLabel)`);
-    for (const name of names) {
+    const states = await tab.read(`[...document.querySelectorAll("${controls}")]
+      .map((it) => [it.ariaLabel, it.checked ?? null])`);
+    const atFirst = await tab.pictures(controls, 6);
+    for (const [index, [name, wasChosen]] of states.entries()) {
       const control = `[aria-label='${name}']`;
       const look = async () => (await tab.pictures(control, 6))[0];
-      await focusName();
-      let before = await look();
-      if (await tab.read(`document.querySelector("${control}").checked === false`)) {
+      let unfocused = atFirst[index];
+      if (wasChosen !== null) {
         await click(control);
-        const chosen = await look();
-        assert.ok(ringBetween(before, chosen) > 2, `${name} is seen to be chosen`);
-        before = chosen;
+        await focusName();
+        unfocused = await look();
+        assert.ok(wasChosen || ringBetween(atFirst[index], unfocused) > 2, `${name} is seen as chosen`);
       }
       await focus(control);
-      assert.ok(ringBetween(before, await look()) > 0.5, `${name} is seen to have the focus`);
+      assert.ok(ringBetween(unfocused, await look()) > 0.5, `${name} is seen to have the focus`);
     }
   }
 

@@ -48,6 +48,19 @@
 .piece input:checked { box-shadow: 0 0 0 3px #ffd84d; }
 .piece input:focus-visible { outline: 3px solid var(--cream); outline-offset: 3px; }
 
+/* The pictures can't be seen without their backgrounds, so only the lines take the theme's colors.
+   Each has the page's color beside it, to show against any part of the sky. */
+@media (forced-colors: active) {
+  #draft, .choices { forced-color-adjust: none; }
+  .cells button, .piece input { box-shadow: inset 0 0 0 1px CanvasText, inset 0 0 0 2px Canvas; }
+  .cells button:focus-visible { outline: 3px dashed Highlight; box-shadow: inset 0 0 0 5px Canvas; }
+
+  .piece { --chosen: 0 0 0 2px CanvasText, inset 0 0 0 2px CanvasText, inset 0 0 0 3px Canvas; }
+  .piece input:checked { box-shadow: var(--chosen); }
+  .piece input:focus-visible { z-index: 1; outline: 3px dashed Highlight; }
+  .piece input:checked:focus-visible { box-shadow: var(--chosen), 0 0 0 7px Canvas; }
+}
+
 @media (hover: hover) {
   .cells button:hover { background: rgb(255 255 255 / 0.18); }
 }
