@@ -1,8 +1,8 @@
 import test_tabs { BrowserTab, css, in_row, role }
 import ./helpers {
-  draw, drawn, earned, game, link_to, listed, open_game, open_maker, slide, verdict, water,
+  choose, draw, drawn, earned, game, link_to, listed, open_game, open_maker, slide, verdict, water,
 }
-import ./made/helpers as made { sky_a }
+import ./made/helpers as made { sky_a, sky_b }
 
 with test_tabs
 
@@ -119,4 +119,28 @@ test "with storage full, making, playing and sharing go on" {
   play_as(tab, "One")
   tab.visit(link_to("Two", sky_a.replace("5", "6")))
   expect listed(tab) == ["Two, 0 stars", "One, 0 stars"] and not tab.screen().contains("saved")
+}
+
+const question = `Remove "Two"?`
+
+test "Remove asks first, and only the question's own Remove removes the sky" {
+  set_time_limit(2m)
+  tab = open_game(address: link_to("Two", sky_b))
+  slide(tab, "1L 1R 2R")
+  choose(tab, "Virga")
+  tab.click(css("#skies"))
+  tab.click(in_row("Two", "Remove"))
+  expect tab.is_visible(question) and tab.is_focused("Keep")
+  tab.click("Keep")
+  expect not tab.is_visible(question) and tab.is_focused(in_row("Two", "Remove"))
+  tab.reload()
+  expect listed(tab) == ["Two, 3 stars"]
+  tab.click(css("#skies"))
+  tab.click(in_row("Two", "Remove"))
+  tab.click(css(".confirm button", text: "Remove"))
+  expect tab.count(css("#yours li")) == 0 and tab.is_focused(css("#yours"))
+  tab.reload()
+  expect listed(tab) == []
+  tab.visit(link_to("Two", sky_b))
+  expect listed(tab) == ["Two, 3 stars"]
 }
