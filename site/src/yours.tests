@@ -1,4 +1,4 @@
-import test_tabs { BrowserTab, css, in_row, role }
+import test_tabs { BoundingBox, BrowserTab, css, in_row, role, wait }
 import ./helpers {
   choose, draw, drawn, earned, game, link_to, listed, open_game, open_maker, slide, verdict, water,
 }
@@ -143,4 +143,90 @@ test "Remove asks first, and only the question's own Remove removes the sky" {
   expect listed(tab) == []
   tab.visit(link_to("Two", sky_b))
   expect listed(tab) == ["Two, 3 stars"]
+}
+
+type Slip = click | double_click | held_enter | held_space
+type Exit = escape | link | reload
+
+test "no slip on an entry's Remove loses its sky, and nor does leaving the question" {
+  set_time_limit(2m)
+  (slip, exit) = each(
+    (Slip.click, Exit.escape),
+    (:click, :link),
+    (:click, :reload),
+    (:double_click, :escape),
+    (:held_enter, :escape),
+    (:held_space, :escape),
+  )
+
+  tab = open_game(address: link_to("Two", sky_b))
+  tab.click(css("#skies"))
+  button = in_row("Two", "Remove")
+  match slip {
+    :click => tab.click(button)
+    :double_click => tab.double_click(button)
+    :held_enter | :held_space => {
+      key = if slip == :held_enter { "enter" } else { "space" }
+      tab.focus(button)
+      tab.key_down(key)
+      for _ in 0..5 { tab.key_repeat(key) }
+
+      tab.key_up(key)
+    }
+  }
+
+  expect tab.is_visible(question)
+  match exit {
+    :escape => {
+      tab.press("escape")
+      tab.click("Close")
+    }
+    // A link closes the list.
+    :link => tab.visit(link_to("One", sky_a))
+    :reload => tab.reload()
+  }
+
+  expect not tab.is_visible(question) and listed(tab).has("Two, 0 stars")
+}
+
+test "no one button in the list takes a sky off it" {
+  set_time_limit(2m)
+  tab = open_game(address: link_to("Two", sky_b))
+  tab.click(css("#skies"))
+  for number in 1..=tab.count(css("#yours li > button")) {
+    tab.click(css("#yours li > button:nth-of-type({number})"))
+    tab.reload()
+    expect listed(tab) == ["Two, 0 stars"]
+    tab.click(css("#skies"))
+  }
+}
+
+test "a double click or tap keeps the sky, even if the question's Remove comes up under it" {
+  set_time_limit(2m)
+  tab = open_game(address: link_to("One", sky_a))
+  for drops in 6..=9 {
+    tab.visit(link_to("Cloud of {drops}", sky_a.replace("5", "{drops}")))
+  }
+
+  tab.visit(link_to("Two", sky_b))
+  tab.resize(320, 568)
+  tab.click(css("#skies"))
+  (button, answer) = (in_row("Two", "Remove"), css(".confirm button", text: "Remove"))
+  tab.click(button)
+  wait(1s)
+  danger = tab.bounding_box(answer)
+  tab.click("Keep")
+  tab.scroll_by(button, 0.0, tab.bounding_box(button).y - danger.y)
+  wait(1s)
+  box = tab.bounding_box(button)
+  (x, y) = (box.x + box.width / 2.0, box.y + box.height / 2.0)
+  expect danger.overlaps(BoundingBox { x, y, width: 1.0, height: 1.0 })
+  if each(false, true) {
+    tab.tap(button)
+    tab.tap(answer)
+  } else {
+    tab.double_click(button)
+  }
+
+  expect tab.is_visible(question) and tab.count(css("#yours li")) == 6
 }
