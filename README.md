@@ -157,6 +157,9 @@ no spaces.
 **"Your skies"** lists each made sky that's been opened, the latest first. A kept game's coming back
 doesn't count as opening it.
 
+- No single press removes a sky. "Remove" asks first, as in `Remove "Two"?`, with the focus on
+  "Keep", and only the question's "Remove" removes it. Escape keeps it and leaves the list open. If
+  a link closes the list, or another tab removes the sky, the question goes too.
 - Removing one keeps its score, and any game in it.
 - A saved entry that can't be read is ignored by itself. Its stars go by the par that was saved with
   it, but it's checked again before it's played or shared.
@@ -231,7 +234,8 @@ what's then shown, when something is saved, and its trip through storage or the 
   changes one cell or plot. Resizing keeps those that remain, and adds dry air and sand. Undo,
   copying and trimming are only tested.
 - Adding a sky to "Your skies" puts it first, in place of any entry that it had. Removing one leaves
-  the others.
+  the others. Only the function that asks the question can remove one. That it waits for a yes is
+  only tested, with double clicks, double taps and held keys.
 - Joining a tab's unsaved list to another tab's keeps each entry that the other added or renamed,
   and brings back none that it removed. Every other sky in this tab's list stays. The order is only
   tested, and so is telling that the other tab opened a listed sky again.
@@ -263,7 +267,7 @@ which code may save are in app.stet and saved.stet, and rest on Stet's experimen
   plot and piece, what's in it, and each choice and focus. No real high-contrast theme was tried.
 - **The layout.** On every level, and for every kind of ending, no part of the page covers another
   or runs off the side. That's measured in twelve windows, from 320 by 256 to 1280 by 800. So
-  are the maker, the list, and made skies with the widest name and the most water.
+  are the maker, the list, its question, and made skies with the widest name and the most water.
 
 The choice and timing of notes are tested, but nobody has listened to them. The sky is described
 for screen readers, but hasn't been tried with one.

@@ -28,6 +28,9 @@ p { grid-area: 2 / 1; max-width: 56rem; margin: 0; color: inherit; font-size: 1.
 
 .game :global(.toasts) { --toasts-inset: auto 1rem 4.5rem auto; }
 
+/* The question before a removal has a made sky's name in it. */
+.game :global(.confirm) { background: var(--soil); color: var(--cream); overflow-wrap: anywhere; }
+
 mark {
   display: inline-block;
   padding: 0 0.7rem;

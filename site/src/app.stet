@@ -1,5 +1,6 @@
 // The page, from top to bottom.
 import site
+import widgets/dialog
 import widgets/toasts
 import ./board { Board }
 import ./dashboard { Dashboard }
@@ -13,6 +14,7 @@ import ./rules/session { Session }
 import ./saved
 import ./scenery { Scenery }
 import ./words { describe_hint }
+import ./yours
 
 // In JavaScript, the largest made sky would leave a slow device too little of its two seconds.
 const config = site.Config { wasm: ["site/src/rules/searches"] }
@@ -22,6 +24,9 @@ const config = site.Config { wasm: ["site/src/rules/searches"] }
 claim never uses Session.play except [play.slide]
 claim never uses saved.record_win except [play.slide]
 claim never uses Scores.record except [saved.record_win]
+
+// Nothing removes a sky but the function that asks first.
+claim never uses saved.forget_sky except [yours.ask_to_remove]
 
 claim never uses Storage.set except [
   saved.record_win,
@@ -40,6 +45,7 @@ view Page() {
     <Intro/>
     <Board/>
     <Dashboard/>
+    <dialog.ConfirmDialog/>
     <toasts.ToastList/>
   </main>
 }

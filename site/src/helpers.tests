@@ -81,10 +81,14 @@ pub fn listed(tab: BrowserTab) -> List<Text> {
   names
 }
 
+// The question's own button.
+pub fn confirm_removal() -> Text { css(".confirm button", text: "Remove") }
+
 // Takes a sky off "Your skies".
 pub fn remove(tab: BrowserTab, name: Str) {
   tab.click(css("#skies"))
   tab.click(in_row(name, "Remove"))
+  tab.click(confirm_removal())
   tab.click("Close")
 }
 

@@ -1,7 +1,10 @@
 // Whatever the window's size, nothing on the page lies over anything else or runs off its side.
 import test_tabs { BrowserTab, css, open_blank_tab, role, wait }
-import ./helpers { choose, drawn, is_hinted, link_to, piece_name, slide, verdict }
+import ./helpers {
+  choose, confirm_removal, drawn, is_hinted, link_to, listed, piece_name, slide, verdict,
+}
 import ./levels/campaign
+import ./made/helpers as made { sky_b }
 
 with test_tabs
 
@@ -150,4 +153,30 @@ test "the largest sky can be made by touch on a small phone, and nothing is crow
     tab.resize(width, height)
     expect not is_dialog_crowded(tab, "h2, h3, #earned, button, textarea")
   }
+}
+
+test "the question before a removal has room, with the widest name" {
+  set_time_limit(2m)
+  tab = open_by_touch()
+  tab.visit(link_to("W".repeat(30), sky_b))
+  for target in [css("#skies"), "Remove"] { tab.tap(target) }
+
+  wait(1s)
+  for (width, height) in windows {
+    tab.resize(width, height)
+    expect not tab.overflows_horizontally(css(".confirm, .confirm h2"))
+    for box in tab.bounding_boxes(css(".confirm, .confirm :is(h2, button)")) {
+      expect box.x >= 0.0 and box.x + box.width <= F64(width) + 0.5
+      expect box.y >= 0.0 and box.y + box.height <= F64(height) + 0.5
+    }
+  }
+
+  (width, height) = each((320, 568), (568, 320))
+  tab.resize(width, height)
+  for target in ["Keep", "Remove", confirm_removal(), "Close"] {
+    tab.tap(target)
+    wait(1s)
+  }
+
+  expect listed(tab) == []
 }

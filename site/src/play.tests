@@ -1,7 +1,7 @@
 import json
 import random { Rng }
 import test_tabs { BrowserTab, css }
-import ./helpers { ground, hold, is_hinted, link_to, open_game }
+import ./helpers { confirm_removal, ground, hold, is_hinted, link_to, open_game }
 import ./made/helpers as made { made_level, sky_a }
 import ./made/shelf { Entry }
 import ./rules/game { Game }
@@ -147,6 +147,7 @@ fn perform(tab: BrowserTab, step: Step) {
 fn click_in_list(tab: BrowserTab, target: Str) {
   tab.click(css("#skies"))
   if tab.is_visible(target) { tab.click(target) }
+  if tab.is_visible(confirm_removal()) { tab.click(confirm_removal()) }
   if tab.is_visible("Close") { tab.click("Close") }
 }
 

@@ -1,5 +1,7 @@
 // The made skies in the list of skies.
+import widgets/dialog
 import ./draft
+import ./made/design { Design }
 import ./made/shelf { Entry }
 import ./play
 import ./saved
@@ -17,11 +19,21 @@ pub view YourSkies(on.choose, on.edit) {
 }
 
 view Row(entry: Entry, on.choose, on.edit) {
+  var is_asking = false
+
   // This happens only if what's saved has been tampered with.
   var is_refused = false
   live name = entry.design.name
   live stars = entry.stars(saved.scores)
   live is_current = play.level.is_made and play.level.chart == entry.design.chart
+
+  // Unlike a handler, a task ends with its view. So the question goes if the list or the row does.
+  task ask {
+    run while @is_asking
+
+    await ask_to_remove(entry.design)
+    @is_asking = false
+  }
 
   <li>
     <button
@@ -43,7 +55,14 @@ view Row(entry: Entry, on.choose, on.edit) {
       "Edit"
     </button>
     <CopyLink design={entry.design}/>
-    <button on.click={saved.forget_sky(entry.design.chart)}>"Remove"</button>
+    <button on.click={@is_asking = true}>"Remove"</button>
     if @is_refused { <p role="alert">"That isn't a sky that can be played."</p> }
   </li>
+}
+
+pub fn ask_to_remove(design: Design) {
+  question = "Remove \"{design.name}\"?"
+  if await dialog.confirm(question, accept: "Remove", decline: "Keep", is_destructive: true) {
+    saved.forget_sky(design.chart)
+  }
 }

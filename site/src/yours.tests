@@ -1,6 +1,7 @@
 import test_tabs { BoundingBox, BrowserTab, css, in_row, role, wait }
 import ./helpers {
-  choose, draw, drawn, earned, game, link_to, listed, open_game, open_maker, slide, verdict, water,
+  choose, confirm_removal, draw, drawn, earned, game, link_to, listed, open_game, open_maker, slide,
+  verdict, water,
 }
 import ./made/helpers as made { sky_a, sky_b }
 
@@ -44,6 +45,7 @@ test "a sky has one entry under its latest name, and removing that keeps its sco
   slide(tab, "1L")
   tab.click(css("#skies"))
   tab.click("Remove")
+  tab.click(confirm_removal())
   tab.click("Make a sky")
   draw(tab, sky_a.replace("5", "4"))
   tab.reload()
@@ -137,7 +139,7 @@ test "Remove asks first, and only the question's own Remove removes the sky" {
   expect listed(tab) == ["Two, 3 stars"]
   tab.click(css("#skies"))
   tab.click(in_row("Two", "Remove"))
-  tab.click(css(".confirm button", text: "Remove"))
+  tab.click(confirm_removal())
   expect tab.count(css("#yours li")) == 0 and tab.is_focused(css("#yours"))
   tab.reload()
   expect listed(tab) == []
@@ -211,7 +213,7 @@ test "a double click or tap keeps the sky, even if the question's Remove comes u
   tab.visit(link_to("Two", sky_b))
   tab.resize(320, 568)
   tab.click(css("#skies"))
-  (button, answer) = (in_row("Two", "Remove"), css(".confirm button", text: "Remove"))
+  (button, answer) = (in_row("Two", "Remove"), confirm_removal())
   tab.click(button)
   wait(1s)
   danger = tab.bounding_box(answer)

@@ -75,7 +75,7 @@ class Tab {
 
   // Clicks the button that has this label or text. One in a dialog comes before one behind it.
   async click(name) {
-    await this.read(`[...(document.querySelector("dialog") ?? document).querySelectorAll("button")]
+    await this.read(`[...([...document.querySelectorAll("dialog")].at(-1) ?? document).querySelectorAll("button")]
       .find((it) => (it.ariaLabel ?? it.textContent) === ${JSON.stringify(name)}).click()`);
     await this.frames(1);
   }
