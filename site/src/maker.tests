@@ -65,6 +65,27 @@ test "the name's field holds thirty characters, however long each one is" {
   expect tab.value("Name") == "🌧".repeat(30)
 }
 
+test "a long name is cut at the same place, whether it's typed or pasted" {
+  set_time_limit(2m)
+  (long, name) = each(
+    ("The long dry road back to the garden", "The long dry road back to the"),
+    ("Rain on the roof of my little house", "Rain on the roof of my little"),
+    ("Rain on the roof of the old barn", "Rain on the roof of the old ba"),
+  )
+
+  tab = open_game()
+  open_maker(tab)
+  draw(tab, sky_a)
+  tab.type("Name", long)
+  tab.click("Play")
+  expect game(tab) == [name, "0"]
+  open_maker(tab)
+  tab.type("Name", "")
+  tab.paste("Name", long)
+  tab.click("Play")
+  expect game(tab) == [name, "0"]
+}
+
 test "Play carries on an unfinished game in the same sky, and starts a finished one afresh" {
   tab = open_game()
   open_maker(tab)
