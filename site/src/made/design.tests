@@ -22,6 +22,31 @@ test "whatever is typed, the sky can be played under the name that it gives" (ty
   expect made_level(name_for(typed), ". 1 . / ~ ~ ~ / 1 _ _").title == name_for(typed)
 }
 
+// Runs of these soon pass thirty characters, with each kind of key at and around the limit.
+table Key         | mark: Str {
+  letter          | "a"
+  other_letter    | "b"
+  picture         | "🌧"
+  space           | " "
+  wide_space      | "\u{3000}"
+  byte_order_mark | "\u{feff}"
+}
+
+type Count = Size where 1 <= it <= 16
+
+test "typing a name, from start to end, gives the same name as pasting it" (
+  runs: List<(Key, Count)>,
+) {
+  var field = "", whole = ""
+  for (key, count) in runs {
+    for _ in 0..count {
+      field = cut_to_fit(field + key.mark)
+      whole += key.mark
+      expect name_for(field) == name_for(whole) and name_for(cut_to_fit(whole)) == name_for(whole)
+    }
+  }
+}
+
 test "a design that the maker wouldn't write, or that has no par, is no level" {
   chart = chart_of(sky_a)
   expect Design { name: "A", chart }.level()?.par == 4
