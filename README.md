@@ -114,6 +114,7 @@ places the chosen piece, and Z undoes. Typing a piece's mark, from the table bel
   the bottom. New ones are dry air and sand. The draft begins as five columns and three layers.
 - A name is up to 30 characters, trimmed, and a blank one is "A Nameless Sky". A character is a
   Unicode code point, so 🌧 is one and a flag is two. The field drops whatever is past the thirtieth.
+  Typing a name, from start to end, always gives the same name as pasting it.
 - Undo takes back placing, resizing and copying, until the page is reloaded or another tab changes
   the draft. It leaves the name alone, except that undoing a copy brings back the earlier name.
 - The browser keeps one draft. Editing it changes no game or star.
@@ -232,7 +233,7 @@ what's then shown, when something is saved, and its trip through storage or the 
   link that's cut short.
 - The draft always has 3 to 6 columns and 2 to 5 layers, and a name has 1 to 30 characters. Placing
   changes one cell or plot. Resizing keeps those that remain, and adds dry air and sand. Undo,
-  copying and trimming are only tested.
+  copying and trimming are only tested, and so is that typing a name matches pasting it.
 - Adding a sky to "Your skies" puts it first, in place of any entry that it had. Removing one leaves
   the others. Only the function that asks the question can remove one. That it waits for a yes is
   only tested, with double clicks, double taps and held keys.

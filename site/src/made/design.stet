@@ -46,7 +46,9 @@ pub fn name_for(typed: Str) -> Text {
   if name.is_empty() { "A Nameless Sky" } else { name }
 }
 
-// What's left in the name's field. Spaces at its ends stay, since another word may be coming.
+// What's left in the name's field. Spaces at its ends stay, since another word may be coming. So
+// do those before a cut, or the next key would take their place.
 pub fn cut_to_fit(typed: Str) -> Text {
-  if unicode.trim(typed).char_count() <= longest_name { typed } else { name_for(typed) }
+  name = unicode.trim(typed)
+  if name.char_count() <= longest_name { typed } else { name.first_chars(longest_name) }
 }
