@@ -11,13 +11,13 @@ const loopback = "127.0.0.1";
 const contentTypes = { ".html": "text/html", ".js": "text/javascript", ".svg": "image/svg+xml" };
 
 // Runs the steps on a blank tab with nothing saved, and then closes all that it started. They're
-// also given a function that opens another tab.
-export async function withTab(steps) {
+// also given a function that opens another tab. `flags` are for Chromium.
+export async function withTab(steps, flags = []) {
   const server = await serveSite();
   const profile = await mkdtemp(join(tmpdir(), "rain-"));
   const browser = spawn(
     process.env.CHROME_PATH ?? process.env.CHROME ?? "chromium",
-    ["--headless", "--no-sandbox", "--remote-debugging-pipe", `--user-data-dir=${profile}`],
+    ["--headless", "--no-sandbox", "--remote-debugging-pipe", `--user-data-dir=${profile}`, ...flags],
     { stdio: ["ignore", "ignore", "ignore", "pipe", "pipe"] },
   );
   const exited = once(browser, "exit");
