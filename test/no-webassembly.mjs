@@ -35,12 +35,24 @@ await withTab(async (tab) => {
     assert.equal(await tab.read("document.body.innerText.trim()"), sentence);
     assert.ok(await tab.read(isAllInSight));
     assert.equal(await tab.read("location.href"), address);
+
+    // The words are light and the page is dark, or the other way round.
+    const greens = (await tab.pictures("body > p"))[0].flat().map(([, green]) => green);
+    assert.ok(Math.max(...greens) - Math.min(...greens) > 160);
   }
 
   const phone = { width: 320, height: 568, deviceScaleFactor: 1, mobile: false };
   await tab.send("Emulation.setDeviceMetricsOverride", phone);
   await expectToBeTold(tab.linkTo("One", one));
   assert.deepEqual(await tab.read(allSaved), [{}, {}]);
+
+  // It's the same however someone arrives, and whatever they've saved before.
+  const saved = { scores: `{"best":{"Virga":3}}`, skies: "[]", game: "unreadable" };
+  await tab.read(`void Object.assign(localStorage, ${JSON.stringify(saved)})`);
+  for (const address of [tab.url, `${tab.url}#not-a-sky`, tab.linkTo("One", one)]) {
+    await expectToBeTold(address);
+    assert.deepEqual(await tab.read(allSaved), [saved, {}]);
+  }
 }, ["--js-flags=--jitless"]);
 
 await withTab(async (tab) => {
