@@ -101,6 +101,9 @@ other letter, or a vowel or tone mark as in Thai, goes by its place on an Americ
 **With reduced motion,** the clouds are still, the hinted arrow is lit steadily, and the canvas is
 painted only while its picture changes. A move's rain still falls, since it shows what happened.
 
+**Without WebAssembly,** the page says that it needs it, and does nothing else. A link stays in the
+address bar, and nothing saved changes. A browser that has it never shows that sentence.
+
 **With forced colors,** the pictures in the maker and the help keep their own colors. Each cell, plot
 and piece has a line round it, a chosen piece has a thick one, and the focus is dashed.
 
@@ -266,6 +269,7 @@ which code may save are in app.stet and saved.stet, and rest on Stet's experimen
   painting would. The page still looks for a change in every frame.
 - **Forced colors,** emulated in a light theme and a dark one. Pictures of the screen show each cell,
   plot and piece, what's in it, and each choice and focus. No real high-contrast theme was tried.
+- **The page without WebAssembly,** in Chromium with `--js-flags=--jitless`.
 - **The layout.** On every level, and for every kind of ending, no part of the page covers another
   or runs off the side. That's measured in twelve windows, from 320 by 256 to 1280 by 800. So
   are the maker, the list, its question, and made skies with the widest name and the most water.

@@ -16,8 +16,12 @@ import ./scenery { Scenery }
 import ./words { describe_hint }
 import ./yours
 
-// In JavaScript, the largest made sky would leave a slow device too little of its two seconds.
-const config = site.Config { wasm: ["site/src/rules/searches"] }
+const config = site.Config {
+  // In JavaScript, the largest made sky would leave a slow device too little of its two seconds.
+  wasm: ["site/src/rules/searches"],
+  // That script only says that WebAssembly is missing, and reads no attribute.
+  permissions: [:script_reads(:in_index_html, :only_text)],
+}
 
 // Whatever handlers are added, only `play.slide` makes a move or saves a score. `record_win` has it
 // prove that the game was won.
