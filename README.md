@@ -82,9 +82,12 @@ or reloaded. Once there's room, its next win is saved along with the wins that w
 change to "Your skies" along with the changes that weren't. Two things always hold:
 
 - While storage has room, every win and every opened sky is saved.
-- No tab's saving undoes what another has saved or removed. If another tab has opened, renamed or
-  removed a sky meanwhile, that overrules what this one had yet to save about it. Opening the sky
-  that's already first, under the same name, changes nothing and so overrules nothing.
+- No tab's saving undoes a win or a sky that another has saved, or a removal. If another tab has
+  opened, renamed or removed a sky meanwhile, that overrules what this one had yet to save about it.
+  Opening the sky that's already first, under the same name, changes nothing and overrules nothing.
+
+The kept game and the draft aren't joined like that. A tab that couldn't save one goes on with its
+own, and its next change there replaces whatever another tab has saved.
 
 **A forecast** shows just where a move's drops would stop, and changes nothing in the game.
 
@@ -104,8 +107,8 @@ painted only while its picture changes. A move's rain still falls, since it show
 **Without WebAssembly,** the page says that it needs it, and does nothing else. A link stays in the
 address bar, and nothing saved changes. A browser that has it never shows that sentence.
 
-**With forced colors,** the pictures in the maker and the help keep their own colors. Each cell, plot
-and piece has a line round it, a chosen piece has a thick one, and the focus is dashed.
+**With forced colors,** the pictures in the maker and the help keep their own colors. Each cell,
+plot and piece has a line round it, a chosen piece has a thick one, and the focus is dashed.
 
 ## Made skies
 
@@ -167,8 +170,8 @@ doesn't count as opening it.
 - Removing one keeps its score, and any game in it.
 - A saved entry that can't be read is ignored by itself. Its stars go by the par that was saved with
   it, but it's checked again before it's played or shared.
-- With storage full or blocked, making, playing and sharing go on, with no notice. A removal needs no
-  room, so it's saved even when storage is full.
+- With storage full or blocked, making, playing and sharing go on, with no notice. A removal needs
+  no room, so it's saved even when storage is full.
 
 ## What's proved
 
@@ -267,8 +270,8 @@ which code may save are in app.stet and saved.stet, and rest on Stet's experimen
   Other layouts are tested with the key events that they'd send, and not with a real keyboard.
 - **Reduced motion.** After each kind of change, the painting stops, and leaves just what a fresh
   painting would. The page still looks for a change in every frame.
-- **Forced colors,** emulated in a light theme and a dark one. Pictures of the screen show each cell,
-  plot and piece, what's in it, and each choice and focus. No real high-contrast theme was tried.
+- **Forced colors,** emulated in a light theme and a dark one. Pictures of the screen show each
+  cell, plot and piece, what's in it, and each choice and focus. No real theme was tried.
 - **The page without WebAssembly,** in Chromium with `--js-flags=--jitless`.
 - **The layout.** On every level, and for every kind of ending, no part of the page covers another
   or runs off the side. That's measured in twelve windows, from 320 by 256 to 1280 by 800. So

@@ -1,5 +1,8 @@
 # Reviews
 
+Nothing below is still open. Both bugs are fixed, and so are high contrast, "Remove" and the blank
+page without WebAssembly. The owner has decided that the other things stay as they are.
+
 ## 2027-01-09, at 251f4cb
 
 One bug, which needs storage to have been full. All of this was seen in the built page, in Chromium.
