@@ -13,8 +13,8 @@ live saved_muting = storage.slot("muted", false)
 live saved_game = storage.slot<KeptGame?>("game", none, shows_notice: false)
 live saved_shelf = storage.slot("skies", List<Entry>(), from_text: read_shelf, shows_notice: false)
 
-// A slot whose save has failed stops following storage. So these two, which never save, say what's
-// there, and what this tab couldn't save waits beside them.
+// A slot whose save has failed stops following storage, and its `change` may never save again. So
+// these two, which never save, say what's there, and what this tab couldn't save waits beside them.
 live stored_scores = storage.slot("scores", Scores(), from_text: read_scores)
 
 live stored_shelf =

@@ -39,18 +39,23 @@ pub fn merge_shelves(base: [Entry], ours: [Entry], theirs: [Entry]) -> List<Entr
   // Nothing that they saved or removed is undone.
   claim every entry in theirs { base.has(entry) or result.has(entry) }
   claim every entry in result {
-    lists(theirs, entry) or (ours.has(entry) and not lists(base, entry))
+    is_in(entry, theirs) or (ours.has(entry) and not is_in(entry, base))
   }
 
   // Any other sky of ours is still there.
   claim every entry in ours {
-    lists(result, entry) or (lists(base, entry) and not lists(theirs, entry))
+    is_in(entry, result) or (is_in(entry, base) and not is_in(entry, theirs))
   }
 
   opened = opened_since(base, theirs)
   opened + ours.filter(
     entry => not lists(opened, entry) and (lists(theirs, entry) or not lists(base, entry))
   )
+}
+
+// Whether a list has this sky, under any name.
+spec fn is_in(sky: Entry, entries: [Entry]) -> Bool {
+  any entry in entries { entry.design.chart == sky.design.chart }
 }
 
 fn lists(entries: [Entry], sky: Entry) -> Bool {
