@@ -1,7 +1,7 @@
 import test_tabs { BoundingBox, BrowserTab, css, in_row, role, wait }
 import ./helpers {
-  choose, confirm_removal, draw, drawn, earned, game, link_to, listed, open_game, open_maker, slide,
-  verdict, water,
+  choose, confirm_removal, draw, drawn, earned, game, link_to, listed, open_game, open_maker,
+  remove, slide, verdict, water,
 }
 import ./made/helpers as made { sky_a, sky_b }
 
@@ -231,4 +231,18 @@ test "a double click or tap keeps the sky, even if the question's Remove comes u
   }
 
   expect tab.is_visible(question) and tab.count(css("#yours li")) == 6
+}
+
+test "the question stays about its own sky as another tab changes the list, and goes with it" {
+  set_time_limit(2m)
+  tab = open_game(address: link_to("Two", sky_b))
+  for target in [css("#skies"), "Remove"] { tab.click(target) }
+
+  other = open_game(address: link_to("One", sky_a))
+  tab.click(confirm_removal())
+  expect listed(other) == ["One, 0 stars"]
+  tab.click("Remove")
+  expect tab.is_visible(`Remove "One"?`)
+  remove(other, "One")
+  expect not tab.is_visible(`Remove "One"?`) and tab.is_visible("Make a sky")
 }
