@@ -1,5 +1,5 @@
 import test_tabs { BrowserTab, css, role, wait }
-import ./helpers { card_stars, choose, ground, is_hinted, layer, moves, open_game, slide }
+import ./helpers { card_stars, choose, ground, is_hinted, layer, moves, open_game, slide, stars_of }
 
 with test_tabs
 
@@ -105,7 +105,7 @@ test "Restart and opening a sky afresh each begin a game with no hint against it
   expect is_hinted(tab)
   choose(tab, "First Drop")
   choose(tab, "Virga")
-  expect not is_hinted(tab)
+  expect not is_hinted(tab) and stars_of(tab, "Virga") == 0
   slide(tab, "1R 1R 2R")
   expect card_stars(tab) == 3
 }

@@ -1,5 +1,7 @@
 import test_tabs { BrowserTab, css, role, wait }
-import ./helpers { card_stars, choose, earned, ground, is_hinted, layer, open_game, peek, slide }
+import ./helpers {
+  card_stars, choose, earned, ground, is_hinted, layer, open_game, peek, slide, stars_of,
+}
 
 with test_tabs
 
@@ -45,9 +47,7 @@ test "a hinted win in par earns two stars, and can be bettered but never lowers 
   slide(tab, "3R")
   expect card(tab)[1] == "1 move, with a hint. Win without one for three stars."
   expect card_stars(tab) == 2 and earned(tab) == "You have 2 of 54 stars."
-  tab.click(css("#skies"))
-  expect tab.is_visible("First Drop, 2 stars")
-  tab.click("Close")
+  expect stars_of(tab, "First Drop") == 2
 
   tab.click("Restart")
   expect not is_hinted(tab)

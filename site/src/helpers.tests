@@ -29,10 +29,25 @@ pub fn layer(tab: BrowserTab, number: Int) -> Text {
 
 pub fn ground(tab: BrowserTab) -> Text { tab.texts(css("#ground")).join("") }
 
-// Opens a level that hasn't been won.
+// The button that opens the list of skies, for a test that taps it or reaches it by keys.
+pub fn list_button() -> Text { css("#skies") }
+
+pub fn open_list(tab: BrowserTab) { tab.click(list_button()) }
+
+// One of the eighteen or the daily sky, in the list.
+fn tile(title: Str) -> Text { css(".tile[aria-label^='{title}, ']") }
+
 pub fn choose(tab: BrowserTab, title: Str) {
-  tab.click(css("#skies"))
-  tab.click("{title}, 0 stars")
+  open_list(tab)
+  tab.click(tile(title))
+}
+
+// The stars that the list gives one of the eighteen or the daily sky.
+pub fn stars_of(tab: BrowserTab, title: Str) -> Int {
+  open_list(tab)
+  stars = tab.name_of(tile(title)).strip_prefix("{title}, ")?.cut(' ').0.to_int()
+  tab.click("Close")
+  stars else panic("the tile gives no stars")
 }
 
 pub fn track(number: Int) -> Text { css(".layer:nth-child({number}) .track") }
@@ -64,7 +79,7 @@ pub fn card_stars(tab: BrowserTab) -> Int { tab.count(css(".ending .earned")) }
 
 // What the list of skies says of the stars.
 pub fn earned(tab: BrowserTab) -> Text {
-  tab.click(css("#skies"))
+  open_list(tab)
   text = tab.texts(css("#earned")).join("")
   tab.click("Close")
   text
@@ -72,7 +87,7 @@ pub fn earned(tab: BrowserTab) -> Text {
 
 // The name and stars of each of "Your skies".
 pub fn listed(tab: BrowserTab) -> List<Text> {
-  tab.click(css("#skies"))
+  open_list(tab)
   names = List.filled_by(tab.count(css("#yours li")), i => {
     tab.name_of(css("#yours li:nth-child({i + 1}) .sky"))
   })
@@ -84,11 +99,16 @@ pub fn listed(tab: BrowserTab) -> List<Text> {
 // The question's own button.
 pub fn confirm_removal() -> Text { css(".confirm button", text: "Remove") }
 
-// Takes a sky off "Your skies".
-pub fn remove(tab: BrowserTab, name: Str) {
-  tab.click(css("#skies"))
-  tab.click(in_row(name, "Remove"))
+// In the open list, presses an entry's "Remove" and then the question's.
+pub fn remove_by(tab: BrowserTab, button: Str) {
+  tab.click(button)
   tab.click(confirm_removal())
+}
+
+// Removes a sky from "Your skies", and closes the list again.
+pub fn remove(tab: BrowserTab, name: Str) {
+  open_list(tab)
+  remove_by(tab, in_row(name, "Remove"))
   tab.click("Close")
 }
 
@@ -98,7 +118,7 @@ pub fn game(tab: BrowserTab) -> List<Text> { tab.texts(css("h2, #moves")) }
 pub fn water(tab: BrowserTab) -> Text { tab.texts(css("#water")).join("") }
 
 pub fn open_maker(tab: BrowserTab) {
-  tab.click(css("#skies"))
+  open_list(tab)
   tab.click("Make a sky")
 }
 

@@ -1,7 +1,8 @@
 // Whatever the window's size, nothing on the page lies over anything else or runs off its side.
 import test_tabs { BrowserTab, css, open_blank_tab, role, wait }
 import ./helpers {
-  choose, confirm_removal, drawn, is_hinted, link_to, listed, piece_name, slide, verdict,
+  choose, confirm_removal, drawn, is_hinted, link_to, list_button, listed, piece_name, slide,
+  verdict,
 }
 import ./levels/campaign
 import ./made/helpers as made { sky_b }
@@ -121,7 +122,7 @@ test "the largest sky can be made by touch on a small phone, and nothing is crow
   set_time_limit(3m)
   tab = open_by_touch()
   tab.resize(320, 568)
-  for target in [css("#skies"), "Make a sky", "Add a column", "Add a layer", "Add a layer"] {
+  for target in [list_button(), "Make a sky", "Add a column", "Add a layer", "Add a layer"] {
     tab.tap(target)
   }
 
@@ -147,7 +148,7 @@ test "the largest sky can be made by touch on a small phone, and nothing is crow
   }
 
   tab.resize(320, 568)
-  for target in ["Play", css("#skies"), "Copy link"] { tab.tap(target) }
+  for target in ["Play", list_button(), "Copy link"] { tab.tap(target) }
 
   for (width, height) in windows {
     tab.resize(width, height)
@@ -159,7 +160,7 @@ test "the question before a removal has room, with the widest name" {
   set_time_limit(2m)
   tab = open_by_touch()
   tab.visit(link_to("W".repeat(30), sky_b))
-  for target in [css("#skies"), "Remove"] { tab.tap(target) }
+  for target in [list_button(), "Remove"] { tab.tap(target) }
 
   wait(1s)
   for (width, height) in windows {

@@ -1,6 +1,7 @@
 import test_tabs { BrowserTab, css, role, wait }
 import ./helpers {
-  choose, draw, drawn, earned, game, moves, open_game, open_maker, press_all, slide, verdict, water,
+  choose, draw, drawn, earned, game, list_button, moves, open_game, open_maker, press_all, slide,
+  verdict, water,
 }
 import ./made/helpers as made { sky_a }
 
@@ -138,7 +139,7 @@ fn tab_to(tab: BrowserTab, target: Str) {
 
 test "a sky can be made, mended and played with keys alone" {
   tab = open_game()
-  enter_by_keys(tab, css("#skies"))
+  enter_by_keys(tab, list_button())
   enter_by_keys(tab, "Make a sky")
   expect verdict(tab) == "It needs a garden."
   press_all(tab, "down down down down right h right 1 right shift+h")
@@ -152,7 +153,7 @@ test "a sky can be made, mended and played with keys alone" {
   expect verdict(tab) == "Par 3."
   tab.press("z")
   tab.reload()
-  enter_by_keys(tab, css("#skies"))
+  enter_by_keys(tab, list_button())
   enter_by_keys(tab, "Make a sky")
   expect drawn(tab) == sky_a
   enter_by_keys(tab, "Play")

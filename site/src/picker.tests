@@ -1,7 +1,15 @@
 import test_tabs { css, open_blank_tab, role }
-import ./helpers { choose, earned, layer, open_game, slide }
+import ./helpers { choose, earned, layer, open_game, open_list, slide, stars_of }
 
 with test_tabs
+
+test "a new player's list has the eighteen in order and then today's sky, each with no stars" {
+  tab = open_game()
+  open_list(tab)
+  titles = campaign.levels.map(level => level.title) + ["Sky of 2027-03-01"]
+  expect tab.texts(css(".tile .title")) == titles
+  for title in titles { expect tab.is_visible("{title}, 0 stars") }
+}
 
 test "any level can be chosen, even while a drop is falling" {
   tab = open_game()
@@ -76,8 +84,7 @@ test "a score that isn't a whole number is ignored, and the others outlast the n
   slide(tab, "1R 3L")
   tab.reload()
   expect earned(tab) == "You have 9 of 54 stars."
-  tab.click(css("#skies"))
-  expect tab.is_visible("Make Hay, 0 stars")
+  expect stars_of(tab, "Make Hay") == 0
 }
 
 test "today's sky can be won by its hints, for two stars of its own" {
@@ -91,7 +98,7 @@ test "today's sky can be won by its hints, for two stars of its own" {
 
   expect tab.texts(css("#moves")) == tab.texts(css("#par"))
   tab.reload()
-  tab.click(css("#skies"))
+  open_list(tab)
   expect tab.is_visible("Sky of 2027-03-01, 2 stars")
   expect tab.texts(css("#earned")) == ["You have 0 of 54 stars."]
 }
@@ -100,6 +107,6 @@ test "today is the player's own date" {
   tab = open_blank_tab()
   tab.set_time_zone("Pacific/Honolulu")
   tab.visit("/")
-  tab.click(css("#skies"))
+  open_list(tab)
   expect tab.is_visible("Sky of 2027-02-28, 0 stars")
 }

@@ -1,7 +1,7 @@
 import json
 import random { Rng }
 import test_tabs { BrowserTab, css }
-import ./helpers { confirm_removal, ground, hold, is_hinted, link_to, open_game }
+import ./helpers { choose, ground, hold, is_hinted, link_to, open_game, open_list, remove_by }
 import ./made/helpers as made { made_level, sky_a }
 import ./made/shelf { Entry }
 import ./rules/game { Game }
@@ -130,25 +130,24 @@ fn perform(tab: BrowserTab, step: Step) {
     :peek(direction) => tab.press("shift+{direction.name}")
     :undo => tab.press("z")
     :restart => tab.press("r")
-    :choose(index) => {
-      tab.click(css("#skies"))
-      tab.click(css(".tiles:first-of-type .tile:nth-child({index + 1})"))
-    }
+    :choose(index) => choose(tab, campaign.levels[index].title)
     :toggle_sound => tab.click(css("header button[aria-label^='Turn sound']"))
     :reload => tab.reload()
     :hint => tab.press("h")
     :switch_tab => {}
     :follow_link(index) => tab.visit(link_to(made_skies[index].0, made_skies[index].1))
-    :choose_oldest_made => click_in_list(tab, css("#yours li:last-child .sky"))
-    :remove_latest_made => click_in_list(tab, css("#yours li:first-child button", text: "Remove"))
+    :choose_oldest_made => {
+      oldest = css("#yours li:last-child .sky")
+      open_list(tab)
+      tab.click(if tab.is_visible(oldest) { oldest } else { "Close" })
+    }
+    :remove_latest_made => {
+      button = css("#yours li:first-child button", text: "Remove")
+      open_list(tab)
+      if tab.is_visible(button) { remove_by(tab, button) }
+      tab.click("Close")
+    }
   }
-}
-
-fn click_in_list(tab: BrowserTab, target: Str) {
-  tab.click(css("#skies"))
-  if tab.is_visible(target) { tab.click(target) }
-  if tab.is_visible(confirm_removal()) { tab.click(confirm_removal()) }
-  if tab.is_visible("Close") { tab.click("Close") }
 }
 
 fn saved_skies(tab: BrowserTab) -> List<(Text, Text)> {

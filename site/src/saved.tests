@@ -1,6 +1,8 @@
 // What comes back after a reload, or on a later visit.
 import test_tabs { css, role, wait }
-import ./helpers { choose, earned, game, is_hinted, link_to, moves, open_game, slide, water }
+import ./helpers {
+  choose, earned, game, is_hinted, link_to, moves, open_game, open_list, slide, stars_of, water,
+}
 import ./made/helpers as made { sky_a }
 
 with test_tabs
@@ -12,6 +14,7 @@ test "a game outlasts a reload and being chosen again, until it's won" {
   tab.reload()
   expect game(tab) == ["Petrichor", "3"]
   expect water(tab) == "3 in clouds + 8 in the air + 1 landed = 12"
+  expect stars_of(tab, "Petrichor") == 0
   choose(tab, "Petrichor")
   expect not tab.is_visible(role(:dialog)) and moves(tab) == "3"
   tab.click("Undo")
@@ -29,6 +32,7 @@ test "a lost game comes back with no rain to wait for, and starts afresh when it
   slide(tab, "1L 1L 1L")
   tab.reload()
   expect tab.texts(css(".ending h3, #moves")) == ["The clouds are spent", "3"]
+  expect stars_of(tab, "First Drop") == 0
   choose(tab, "First Drop")
   expect moves(tab) == "0"
   choose(tab, "Virga")
@@ -81,8 +85,8 @@ test "a made sky's game stays hinted by a link and under a new name, until it's 
   tab.click("Hint")
   tab.visit(link_to("Two", sky_a))
   expect game(tab) == ["Two", "1"] and is_hinted(tab)
-  for target in [css("#skies"), "Edit"] { tab.click(target) }
-
+  open_list(tab)
+  tab.click("Edit")
   tab.type("Name", "Three")
   tab.click("Play")
   expect game(tab) == ["Three", "1"] and is_hinted(tab)
@@ -139,7 +143,7 @@ test "choosing the open sky keeps its game, even over one that this tab never he
   choose(tab, "First Drop")
   expect tab.count(css(".chosen, .hinted")) == 2
   tab.reload()
-  expect game(tab) == ["First Drop", "1"]
+  expect game(tab) == ["First Drop", "1"] and stars_of(tab, "First Drop") == 0
 }
 
 test "with storage full, play goes on, and only a win brings a notice" {

@@ -1,6 +1,8 @@
 // These tests read the picture back from the canvas's pixels.
 import test_tabs { BoundingBox, BrowserTab, TestColor, css, wait }
-import ./helpers { choose, hold, layer, link_to, moves, open_game, peek, press_all, slide }
+import ./helpers {
+  choose, hold, layer, link_to, moves, open_game, open_maker, peek, press_all, slide,
+}
 
 with test_tabs
 
@@ -211,8 +213,7 @@ test "on a small phone, clouds of 8 and 9 show their numbers" {
 
 test "the maker draws a piece as soon as it's placed or taken back" {
   tab = open_game()
-  tab.click(css("#skies"))
-  tab.click("Make a sky")
+  open_maker(tab)
   cell = css("#cell-0-0 canvas")
   width = tab.bounding_box(cell).width
   tab.click(css("#cell-0-0"))

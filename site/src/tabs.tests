@@ -1,7 +1,7 @@
 // What two tabs save between them, when storage has been full for a while.
 import random { Rng }
 import test_tabs { BrowserTab, css }
-import ./helpers { choose, earned, link_to, listed, open_game, remove, slide }
+import ./helpers { choose, earned, link_to, listed, open_game, open_list, remove, slide }
 import ./levels/campaign
 import ./made/helpers as made { sky_a, sky_b, sky_c }
 
@@ -131,7 +131,7 @@ fn Model.rename(edit self, sky: Size, name: Text?) {
 }
 
 fn expect_to_see(tab: BrowserTab, progress: Progress) {
-  tab.click(css("#skies"))
+  open_list(tab)
   for level, stars in progress.stars {
     expect tab.is_visible("{campaign.levels[level].title}, {stars.with_noun("star", "stars")}")
   }
@@ -149,8 +149,7 @@ fn play_through(steps: [Step]) {
     match step {
       :win(index) => {
         (level, moves, stars) = wins[index]
-        tab.click(css("#skies"))
-        tab.click(css(".tiles:first-of-type .tile:nth-child({level + 1})"))
+        choose(tab, campaign.levels[level].title)
         slide(tab, moves)
         if tab.is_visible("Dismiss") { tab.click("Dismiss") }
         model.win(level, stars)

@@ -1,7 +1,7 @@
 import test_tabs { BoundingBox, BrowserTab, css, in_row, role, wait }
 import ./helpers {
-  choose, confirm_removal, draw, drawn, earned, game, link_to, listed, open_game, open_maker,
-  remove, slide, verdict, water,
+  choose, confirm_removal, draw, drawn, earned, game, link_to, listed, open_game, open_list,
+  open_maker, remove, remove_by, slide, stars_of, verdict, water,
 }
 import ./made/helpers as made { sky_a, sky_b }
 
@@ -20,8 +20,8 @@ test "skies of one name are separate from each other, and from the one of the ei
   tab.click("Play")
   slide(tab, "3R")
   expect listed(tab) == ["First Drop, 3 stars"] and earned(tab) == "You have 0 of 54 stars."
+  expect stars_of(tab, "First Drop") == 0
   tab.click("Choose a sky")
-  expect tab.name_of(css(".tiles:first-of-type .tile:first-child")) == "First Drop, 0 stars"
   tab.click("Make a sky")
   tab.click(css("dialog button", text: "Undo"))
   draw(tab, sky_a)
@@ -43,10 +43,8 @@ test "a sky has one entry under its latest name, and removing that keeps its sco
   play_as(tab, "Two")
   expect listed(tab) == ["Two, 2 stars"]
   slide(tab, "1L")
-  tab.click(css("#skies"))
-  tab.click("Remove")
-  tab.click(confirm_removal())
-  tab.click("Make a sky")
+  remove(tab, "Two")
+  open_maker(tab)
   draw(tab, sky_a.replace("5", "4"))
   tab.reload()
   expect game(tab) == ["Two", "1"] and water(tab) == "4 in clouds + 1 in the air + 0 landed = 5"
@@ -74,14 +72,14 @@ test "an entry can be played, shared and edited, and only playing brings it to t
   set_time_limit(2m)
   tab = open_game(address: link_to("One", sky_a))
   tab.visit(link_to("Two", sky_a.replace("5", "6")))
-  tab.click(css("#skies"))
+  open_list(tab)
   tab.click(in_row("One", "Copy link"))
   expect tab.copied() == tab.value("Link") and tab.value("Link").ends_with(link_to("One", sky_a))
   tab.click(in_row("One", "Edit"))
   expect drawn(tab) == sky_a and tab.value("Name") == "One" and verdict(tab) == "Par 4."
   tab.click("Close")
   expect game(tab) == ["Two", "0"] and listed(tab) == ["Two, 0 stars", "One, 0 stars"]
-  tab.click(css("#skies"))
+  open_list(tab)
   tab.click("One, 0 stars")
   expect game(tab) == ["One", "0"] and listed(tab) == ["One, 0 stars", "Two, 0 stars"]
 }
@@ -101,7 +99,7 @@ test "an entry that's been tampered with is played by its true par, or not at al
   saved = tab.stored(:local, "skies") else ""
   expect saved == `[{"design":{"name":"One","chart":"..5..\n.....\n.....\n_H1H_"},"par":4}]`
   tab.store(:local, "skies", saved.replace("..5", "..3").replace("[", "[null,"))
-  tab.click(css("#skies"))
+  open_list(tab)
   tab.click("One, 0 stars")
   tab.click("Copy link")
   expect tab.count(css("p", text: "That isn't a sky that can be played.")) == 2
@@ -130,16 +128,15 @@ test "Remove asks first, and only the question's own Remove removes the sky" {
   tab = open_game(address: link_to("Two", sky_b))
   slide(tab, "1L 1R 2R")
   choose(tab, "Virga")
-  tab.click(css("#skies"))
+  open_list(tab)
   tab.click(in_row("Two", "Remove"))
   expect tab.is_visible(question) and tab.is_focused("Keep")
   tab.click("Keep")
   expect not tab.is_visible(question) and tab.is_focused(in_row("Two", "Remove"))
   tab.reload()
   expect listed(tab) == ["Two, 3 stars"]
-  tab.click(css("#skies"))
-  tab.click(in_row("Two", "Remove"))
-  tab.click(confirm_removal())
+  open_list(tab)
+  remove_by(tab, in_row("Two", "Remove"))
   expect tab.count(css("#yours li")) == 0 and tab.is_focused(css("#yours"))
   tab.reload()
   expect listed(tab) == []
@@ -162,7 +159,7 @@ test "no slip on an entry's Remove loses its sky, and nor does leaving the quest
   )
 
   tab = open_game(address: link_to("Two", sky_b))
-  tab.click(css("#skies"))
+  open_list(tab)
   button = in_row("Two", "Remove")
   match slip {
     :click => tab.click(button)
@@ -194,12 +191,12 @@ test "no slip on an entry's Remove loses its sky, and nor does leaving the quest
 test "no one button in the list takes a sky off it" {
   set_time_limit(2m)
   tab = open_game(address: link_to("Two", sky_b))
-  tab.click(css("#skies"))
+  open_list(tab)
   for number in 1..=tab.count(css("#yours li > button")) {
     tab.click(css("#yours li > button:nth-of-type({number})"))
     tab.reload()
     expect listed(tab) == ["Two, 0 stars"]
-    tab.click(css("#skies"))
+    open_list(tab)
   }
 }
 
@@ -212,7 +209,7 @@ test "a double click or tap keeps the sky, even if the question's Remove comes u
 
   tab.visit(link_to("Two", sky_b))
   tab.resize(320, 568)
-  tab.click(css("#skies"))
+  open_list(tab)
   (button, answer) = (in_row("Two", "Remove"), confirm_removal())
   tab.click(button)
   wait(1s)
@@ -236,8 +233,8 @@ test "a double click or tap keeps the sky, even if the question's Remove comes u
 test "the question stays about its own sky as another tab changes the list, and goes with it" {
   set_time_limit(2m)
   tab = open_game(address: link_to("Two", sky_b))
-  for target in [css("#skies"), "Remove"] { tab.click(target) }
-
+  open_list(tab)
+  tab.click("Remove")
   other = open_game(address: link_to("One", sky_a))
   tab.click(confirm_removal())
   expect listed(other) == ["One, 0 stars"]
