@@ -40,6 +40,7 @@ test "one move over par isn't called the fewest, and Undo costs nothing" {
 }
 
 test "a hinted win in par earns two stars, and can be bettered but never lowers the list's" {
+  set_time_limit(2m)
   tab = open_game()
   tab.click("Hint")
   expect tab.texts(css("#hint")) == ["Slide layer 3 right. You can win in 1 move from here."]

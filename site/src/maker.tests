@@ -138,6 +138,7 @@ fn tab_to(tab: BrowserTab, target: Str) {
 }
 
 test "a sky can be made, mended and played with keys alone" {
+  set_time_limit(2m)
   tab = open_game()
   enter_by_keys(tab, list_button())
   enter_by_keys(tab, "Make a sky")

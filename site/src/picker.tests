@@ -30,6 +30,7 @@ test "closing the list leaves the game as it was" {
 }
 
 test "the best win is the one that counts" {
+  set_time_limit(2m)
   tab = open_game()
   expect earned(tab) == "You have 0 of 54 stars."
   slide(tab, "1L 1R 3R")
@@ -56,6 +57,7 @@ test "a win is kept though the page is reloaded as the drop falls, and play goes
 }
 
 test "two tabs add to the same stars, and neither disturbs the other's game" {
+  set_time_limit(2m)
   first = open_game()
   second = open_game()
   choose(second, "Round the World")

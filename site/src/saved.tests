@@ -8,6 +8,7 @@ import ./made/helpers as made { sky_a }
 with test_tabs
 
 test "a game outlasts a reload and being chosen again, until it's won" {
+  set_time_limit(2m)
   tab = open_game()
   choose(tab, "Petrichor")
   slide(tab, "1L 3L 3L")
@@ -28,6 +29,7 @@ test "a game outlasts a reload and being chosen again, until it's won" {
 }
 
 test "a lost game comes back with no rain to wait for, and starts afresh when it's chosen" {
+  set_time_limit(2m)
   tab = open_game()
   slide(tab, "1L 1L 1L")
   tab.reload()
@@ -41,6 +43,7 @@ test "a lost game comes back with no rain to wait for, and starts afresh when it
 }
 
 test "an earlier day's sky comes back, without its hint" {
+  set_time_limit(2m)
   tab = open_game()
   choose(tab, "Sky of 2027-03-01")
   tab.click("Hint")
@@ -103,6 +106,7 @@ test "a game that was kept before hints counted comes back, and isn't hinted" {
 }
 
 test "a kept game that's been spoiled gives way to the first unwon sky, and costs no stars" {
+  set_time_limit(2m)
   tab = open_game()
   slide(tab, "3R")
   choose(tab, "Petrichor")

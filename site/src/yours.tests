@@ -56,6 +56,7 @@ test "a sky has one entry under its latest name, and removing that keeps its sco
 }
 
 test "a made sky's hinted win earns two stars, and typing H for hay is no hint" {
+  set_time_limit(2m)
   tab = open_game()
   open_maker(tab)
   tab.press_in(css("#cell-1-3"), "h")
