@@ -2,7 +2,7 @@
 import codec
 import json
 import test_tabs { BrowserTab, css, in_row, open_blank_tab, role, wait }
-import ./made/helpers as made { chart_of }
+import ./rules/helpers as rules { chart_of }
 
 // Few frames make a wait quick.
 pub fn open_game(address: Str = "/", browser: Str = "tab") -> BrowserTab {

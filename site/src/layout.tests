@@ -5,7 +5,7 @@ import ./helpers {
   verdict,
 }
 import ./levels/campaign
-import ./made/helpers as made { sky_b }
+import ./made/helpers as made { par_three }
 
 with test_tabs
 
@@ -159,7 +159,7 @@ test "the largest sky can be made by touch on a small phone, and nothing is crow
 test "the question before a removal has room, with the widest name" {
   set_time_limit(2m)
   tab = open_by_touch()
-  tab.visit(link_to("W".repeat(30), sky_b))
+  tab.visit(link_to("W".repeat(30), par_three))
   for target in [list_button(), "Remove"] { tab.tap(target) }
 
   wait(1s)

@@ -3,7 +3,7 @@ import ./helpers {
   choose, draw, drawn, earned, game, list_button, moves, open_game, open_maker, press_all, slide,
   verdict, water,
 }
-import ./made/helpers as made { sky_a }
+import ./made/helpers as made { par_four }
 
 with test_tabs
 
@@ -13,8 +13,8 @@ test "a sky that's drawn can be played and won, for stars that aren't among the 
   tab = open_game()
   open_maker(tab)
   expect drawn(tab) == blank and tab.is_disabled("Play")
-  draw(tab, sky_a)
-  expect drawn(tab) == sky_a and verdict(tab) == "Par 4."
+  draw(tab, par_four)
+  expect drawn(tab) == par_four and verdict(tab) == "Par 4."
   tab.click("Play")
   expect tab.texts(css("#skies, h2, #moves, #par")) == ["Made sky", "A Nameless Sky", "0", "4"]
   slide(tab, "1L 1R 2R 2L")
@@ -76,7 +76,7 @@ test "a long name is cut at the same place, whether it's typed or pasted" {
 
   tab = open_game()
   open_maker(tab)
-  draw(tab, sky_a)
+  draw(tab, par_four)
   tab.type("Name", long)
   tab.click("Play")
   expect game(tab) == [name, "0"]
@@ -90,7 +90,7 @@ test "a long name is cut at the same place, whether it's typed or pasted" {
 test "Play carries on an unfinished game in the same sky, and starts a finished one afresh" {
   tab = open_game()
   open_maker(tab)
-  draw(tab, sky_a)
+  draw(tab, par_four)
   tab.click("Play")
   slide(tab, "1L")
   open_maker(tab)
@@ -156,7 +156,7 @@ test "a sky can be made, mended and played with keys alone" {
   tab.reload()
   enter_by_keys(tab, list_button())
   enter_by_keys(tab, "Make a sky")
-  expect drawn(tab) == sky_a
+  expect drawn(tab) == par_four
   enter_by_keys(tab, "Play")
   press_all(tab, "down left right down right left")
   wait(2s)

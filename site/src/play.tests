@@ -2,7 +2,7 @@ import json
 import random { Rng }
 import test_tabs { BrowserTab, css }
 import ./helpers { choose, ground, hold, is_hinted, link_to, open_game, open_list, remove_by }
-import ./made/helpers as made { made_level, sky_a }
+import ./made/helpers as made { first_drop, made_level, par_four }
 import ./made/shelf { Entry }
 import ./rules/game { Game }
 import ./rules/scores { Scores }
@@ -16,9 +16,9 @@ type Index = Size where it < 3
 
 // So do these. Two are one sky under two names, and two share a name with the first level.
 const made_skies: List<(Text, Text)> = [
-  ("First Drop", ". . 3 . . / . . ~ . . / . ~ . . . / _ _ 1 _ _"),
-  ("Virga", ". . 3 . . / . . ~ . . / . ~ . . . / _ _ 1 _ _"),
-  ("First Drop", sky_a),
+  ("First Drop", first_drop),
+  ("Virga", first_drop),
+  ("First Drop", par_four),
 ]
 
 type Step =

@@ -3,7 +3,7 @@ import test_tabs { css, role, wait }
 import ./helpers {
   choose, earned, game, is_hinted, link_to, moves, open_game, open_list, slide, stars_of, water,
 }
-import ./made/helpers as made { sky_a }
+import ./made/helpers as made { par_four }
 
 with test_tabs
 
@@ -83,10 +83,10 @@ test "a hinted game that comes back earns two stars, and they outlast a reload" 
 }
 
 test "a made sky's game stays hinted by a link and under a new name, until it's opened afresh" {
-  tab = open_game(address: link_to("One", sky_a))
+  tab = open_game(address: link_to("One", par_four))
   slide(tab, "1L")
   tab.click("Hint")
-  tab.visit(link_to("Two", sky_a))
+  tab.visit(link_to("Two", par_four))
   expect game(tab) == ["Two", "1"] and is_hinted(tab)
   open_list(tab)
   tab.click("Edit")
@@ -94,7 +94,7 @@ test "a made sky's game stays hinted by a link and under a new name, until it's 
   tab.click("Play")
   expect game(tab) == ["Three", "1"] and is_hinted(tab)
   slide(tab, "1R 2R 2L")
-  tab.visit(link_to("Two", sky_a))
+  tab.visit(link_to("Two", par_four))
   expect game(tab) == ["Two", "0"] and not is_hinted(tab)
 }
 
@@ -168,12 +168,12 @@ test "with storage full, play goes on, and only a win brings a notice" {
 }
 
 test "with storage full, a hinted game carries on, and never comes back without its hint" {
-  tab = open_game(address: link_to("One", sky_a))
+  tab = open_game(address: link_to("One", par_four))
   slide(tab, "1L")
   tab.set_storage_full(true)
   tab.click("Hint")
   wait(1s)
-  tab.visit(link_to("Two", sky_a))
+  tab.visit(link_to("Two", par_four))
   expect game(tab) == ["Two", "1"] and is_hinted(tab) and not tab.screen().contains("saved")
   tab.reload()
   expect game(tab) == ["First Drop", "0"]

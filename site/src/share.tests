@@ -1,6 +1,6 @@
 import test_tabs { BrowserTab, becomes_true, css }
 import ./helpers { choose, draw, drawn, game, link_to, moves, open_game, open_maker, slide }
-import ./made/helpers as made { sky_a }
+import ./made/helpers as made { par_four, too_big, unwinnable, with_cloud_of }
 
 with test_tabs
 
@@ -22,7 +22,7 @@ test "a copied link opens its sky and name in another browser, and then the kept
   name = "雨 & <b>hay</b> #1? 100%"
   maker = open_game()
   open_maker(maker)
-  draw(maker, sky_a)
+  draw(maker, par_four)
   maker.type("Name", name)
   maker.click("Copy link")
   expect maker.copied() == maker.value("Link") and maker.is_visible("The link is copied.")
@@ -48,22 +48,22 @@ test "a copied link opens its sky and name in another browser, and then the kept
 test "the link that's shown is never one for an earlier draft" {
   tab = open_game()
   open_maker(tab)
-  draw(tab, sky_a)
+  draw(tab, par_four)
   tab.click("Copy link")
-  expect tab.value("Link").ends_with(link_to("A Nameless Sky", sky_a))
+  expect tab.value("Link").ends_with(link_to("A Nameless Sky", par_four))
   tab.type("Name", "B")
   expect not tab.is_visible("Link")
 }
 
 test "a link carries on only an unfinished game in its own sky, and under its own name" {
   (played, rows, expected) = each(
-    ("1L", sky_a, "1"),
-    ("1L", sky_a.replace("5", "6"), "0"),
-    ("1L 1R 2R 2L", sky_a, "0"),
-    ("1L 1L 1L 1L 1L", sky_a, "0"),
+    ("1L", par_four, "1"),
+    ("1L", with_cloud_of(6), "0"),
+    ("1L 1R 2R 2L", par_four, "0"),
+    ("1L 1L 1L 1L 1L", par_four, "0"),
   )
 
-  slide(open_game(address: link_to("One", sky_a)), played)
+  slide(open_game(address: link_to("One", par_four)), played)
   tab = open_game(address: link_to("Two", rows))
   expect game(tab) == ["Two", expected]
   tab.reload()
@@ -73,7 +73,7 @@ test "a link carries on only an unfinished game in its own sky, and under its ow
 test "a link that's pasted into an open page closes its dialog, and plays" {
   tab = open_game()
   open_maker(tab)
-  tab.visit(link_to("One", sky_a))
+  tab.visit(link_to("One", par_four))
   expect game(tab) == ["One", "0"] and tab.address() == "/"
 }
 
@@ -81,7 +81,7 @@ test "a link is refused wherever it's cut short" {
   set_time_limit(3m)
   tab = one_move_into_virga()
   before = all_saved(tab)
-  whole = link_to("A", sky_a)
+  whole = link_to("A", par_four)
   for size in reverse "/#".size + 1..whole.size {
     tab.visit(whole[..size])
     expect tab.is_visible(refusal) and game(tab) == ["Virga", "1"] and all_saved(tab) == before
@@ -95,19 +95,16 @@ test "a visit by a link that can't be played opens as usual, and saves nothing" 
   tab = one_move_into_virga()
   before = all_saved(tab)
   tab.close()
-  whole = link_to("A", sky_a)
+  whole = link_to("A", par_four)
   links: List<Text> = [
     whole[..whole.size - 1],
     whole[..3],
     "/#%",
     "/#雨",
-    link_to("A", sky_a.replace("5", "3")),
+    link_to("A", unwinnable),
     link_to("A", ". . 5 . . . . / . . . . . . . / . . . . . . . / _ H 1 H _ _ _"),
-    link_to(
-      "A",
-      "9 9 9 . . . / . . o . . . / . o . . ~ . / . . . o . . / ~ . . . . . / 3 _ 3 _ 3 3",
-    ),
-    link_to("W".repeat(31), sky_a),
+    link_to("A", too_big),
+    link_to("W".repeat(31), par_four),
   ]
 
   for link in links {

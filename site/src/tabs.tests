@@ -3,7 +3,7 @@ import random { Rng }
 import test_tabs { BrowserTab, css }
 import ./helpers { choose, earned, link_to, listed, open_game, open_list, remove, slide }
 import ./levels/campaign
-import ./made/helpers as made { sky_a, sky_b, sky_c }
+import ./made/helpers as made { hayless, par_four, par_three }
 
 with test_tabs
 
@@ -27,10 +27,10 @@ test "a win that couldn't be saved is saved with the next, beside another tab's"
 test "a sky that couldn't be listed is saved with the next, in its place beside another tab's" {
   tab = open_game()
   tab.set_storage_full(true)
-  tab.visit(link_to("One", sky_a))
+  tab.visit(link_to("One", par_four))
   tab.set_storage_full(false)
-  open_game(address: link_to("Two", sky_b)).close()
-  tab.visit(link_to("Three", sky_c))
+  open_game(address: link_to("Two", par_three)).close()
+  tab.visit(link_to("Three", hayless))
   expect listed(tab) == ["Three, 0 stars", "Two, 0 stars", "One, 0 stars"]
   choose(tab, "Virga")
   tab.reload()
@@ -38,52 +38,52 @@ test "a sky that couldn't be listed is saved with the next, in its place beside 
 }
 
 test "saving it doesn't bring back a sky that another tab has removed" {
-  tab = open_game(address: link_to("One", sky_a))
+  tab = open_game(address: link_to("One", par_four))
   tab.set_storage_full(true)
-  tab.visit(link_to("Two", sky_b))
+  tab.visit(link_to("Two", par_three))
   tab.set_storage_full(false)
   remove(open_game(), "One")
-  tab.visit(link_to("Three", sky_c))
+  tab.visit(link_to("Three", hayless))
   tab.reload()
   expect listed(tab) == ["Three, 0 stars", "Two, 0 stars"]
 }
 
 test "nor one that was opened here too, nor an earlier name" {
   set_time_limit(2m)
-  tab = open_game(address: link_to("One", sky_a))
-  tab.visit(link_to("Three", sky_c))
+  tab = open_game(address: link_to("One", par_four))
+  tab.visit(link_to("Three", hayless))
   tab.set_storage_full(true)
-  tab.visit(link_to("Uno", sky_a))
-  tab.visit(link_to("Two", sky_b))
+  tab.visit(link_to("Uno", par_four))
+  tab.visit(link_to("Two", par_three))
   tab.set_storage_full(false)
-  other = open_game(address: link_to("One", sky_a))
-  other.visit(link_to("Two", sky_b))
+  other = open_game(address: link_to("One", par_four))
+  other.visit(link_to("Two", par_three))
   remove(other, "Two")
-  tab.visit(link_to("Three", sky_c))
+  tab.visit(link_to("Three", hayless))
   expect listed(other) == ["Three, 0 stars", "One, 0 stars"]
 }
 
 test "a tab that was frozen while storage changed still saves its own work, and only that" {
   set_time_limit(2m)
-  tab = open_game(address: link_to("Two", sky_b))
+  tab = open_game(address: link_to("Two", par_three))
   slide(tab, "1L 1R 2R")
   tab.set_storage_full(true)
-  tab.visit(link_to("One", sky_a))
+  tab.visit(link_to("One", par_four))
   slide(tab, "1L 1R 2R 2L")
   tab.click("Dismiss")
   tab.set_storage_full(false)
   tab.store(:local, "scores", `{"best":{"Virga":3}}`, is_heard: false)
   tab.store(:local, "skies", none, is_heard: false)
-  tab.visit(link_to("Three", sky_c))
+  tab.visit(link_to("Three", hayless))
   slide(tab, "1L 1R 2R")
   tab.reload()
   expect listed(tab) == ["Three, 3 stars", "One, 3 stars"]
     and earned(tab) == "You have 3 of 54 stars."
-  tab.visit(link_to("Two", sky_b))
+  tab.visit(link_to("Two", par_three))
   expect listed(tab)[0] == "Two, 0 stars"
 }
 
-const skies: List<Text> = [sky_a, sky_b, sky_c]
+const skies: List<Text> = [par_four, par_three, hayless]
 
 // Wins on the first three levels, with their stars.
 const wins: List<(Size, Text, Int)> = [

@@ -3,7 +3,7 @@ import ./helpers {
   choose, confirm_removal, draw, drawn, earned, game, link_to, listed, open_game, open_list,
   open_maker, remove, remove_by, slide, stars_of, verdict, water,
 }
-import ./made/helpers as made { sky_a, sky_b }
+import ./made/helpers as made { par_four, par_three, with_cloud_of }
 
 with test_tabs
 
@@ -24,7 +24,7 @@ test "skies of one name are separate from each other, and from the one of the ei
   tab.click("Choose a sky")
   tab.click("Make a sky")
   tab.click(css("dialog button", text: "Undo"))
-  draw(tab, sky_a)
+  draw(tab, par_four)
   play_as(tab, "First Drop")
   slide(tab, "1L")
   tab.reload()
@@ -36,7 +36,7 @@ test "a sky has one entry under its latest name, and removing that keeps its sco
   set_time_limit(2m)
   tab = open_game()
   open_maker(tab)
-  draw(tab, sky_a)
+  draw(tab, par_four)
   play_as(tab, "One")
   slide(tab, "1L 1L 1R 1R 3R")
   open_maker(tab)
@@ -45,12 +45,12 @@ test "a sky has one entry under its latest name, and removing that keeps its sco
   slide(tab, "1L")
   remove(tab, "Two")
   open_maker(tab)
-  draw(tab, sky_a.replace("5", "4"))
+  draw(tab, with_cloud_of(4))
   tab.reload()
   expect game(tab) == ["Two", "1"] and water(tab) == "4 in clouds + 1 in the air + 0 landed = 5"
   expect listed(tab) == []
   open_maker(tab)
-  draw(tab, sky_a)
+  draw(tab, par_four)
   tab.click("Play")
   expect listed(tab) == ["Two, 2 stars"] and game(tab) == ["Two", "1"]
 }
@@ -61,7 +61,7 @@ test "a made sky's hinted win earns two stars, and typing H for hay is no hint" 
   open_maker(tab)
   tab.press_in(css("#cell-1-3"), "h")
   expect drawn(tab).ends_with("_ H _ _ _") and tab.stored(:local, "game") is none
-  draw(tab, sky_a)
+  draw(tab, par_four)
   tab.click("Play")
   tab.click("Hint")
   slide(tab, "1L 1R 2R 2L")
@@ -71,13 +71,13 @@ test "a made sky's hinted win earns two stars, and typing H for hay is no hint" 
 
 test "an entry can be played, shared and edited, and only playing brings it to the top" {
   set_time_limit(2m)
-  tab = open_game(address: link_to("One", sky_a))
-  tab.visit(link_to("Two", sky_a.replace("5", "6")))
+  tab = open_game(address: link_to("One", par_four))
+  tab.visit(link_to("Two", with_cloud_of(6)))
   open_list(tab)
   tab.click(in_row("One", "Copy link"))
-  expect tab.copied() == tab.value("Link") and tab.value("Link").ends_with(link_to("One", sky_a))
+  expect tab.copied() == tab.value("Link") and tab.value("Link").ends_with(link_to("One", par_four))
   tab.click(in_row("One", "Edit"))
-  expect drawn(tab) == sky_a and tab.value("Name") == "One" and verdict(tab) == "Par 4."
+  expect drawn(tab) == par_four and tab.value("Name") == "One" and verdict(tab) == "Par 4."
   tab.click("Close")
   expect game(tab) == ["Two", "0"] and listed(tab) == ["Two, 0 stars", "One, 0 stars"]
   open_list(tab)
@@ -86,17 +86,17 @@ test "an entry can be played, shared and edited, and only playing brings it to t
 }
 
 test "two tabs add to the same list, even if one never heard of the other's entry" {
-  first = open_game(address: link_to("One", sky_a))
+  first = open_game(address: link_to("One", par_four))
   saved = first.stored(:local, "skies") else ""
-  second = open_game(address: link_to("Two", sky_a.replace("5", "6")))
+  second = open_game(address: link_to("Two", with_cloud_of(6)))
   expect listed(first) == ["Two, 0 stars", "One, 0 stars"] and game(first) == ["One", "0"]
   second.store(:local, "skies", saved.replace("One", "Unheard"), is_heard: false)
-  second.visit(link_to("Three", sky_a.replace("5", "7")))
+  second.visit(link_to("Three", with_cloud_of(7)))
   expect listed(second) == ["Three, 0 stars", "Unheard, 0 stars"]
 }
 
 test "an entry that's been tampered with is played by its true par, or not at all" {
-  tab = open_game(address: link_to("One", sky_a))
+  tab = open_game(address: link_to("One", par_four))
   saved = tab.stored(:local, "skies") else ""
   expect saved == `[{"design":{"name":"One","chart":"..5..\n.....\n.....\n_H1H_"},"par":4}]`
   tab.store(:local, "skies", saved.replace("..5", "..3").replace("[", "[null,"))
@@ -114,11 +114,11 @@ test "with storage full, making, playing and sharing go on" {
   tab = open_game()
   tab.set_storage_full(true)
   open_maker(tab)
-  draw(tab, sky_a)
+  draw(tab, par_four)
   tab.click("Copy link")
-  expect tab.value("Link").ends_with(link_to("A Nameless Sky", sky_a))
+  expect tab.value("Link").ends_with(link_to("A Nameless Sky", par_four))
   play_as(tab, "One")
-  tab.visit(link_to("Two", sky_a.replace("5", "6")))
+  tab.visit(link_to("Two", with_cloud_of(6)))
   expect listed(tab) == ["Two, 0 stars", "One, 0 stars"] and not tab.screen().contains("saved")
 }
 
@@ -126,7 +126,7 @@ const question = `Remove "Two"?`
 
 test "Remove asks first, and only the question's own Remove removes the sky" {
   set_time_limit(2m)
-  tab = open_game(address: link_to("Two", sky_b))
+  tab = open_game(address: link_to("Two", par_three))
   slide(tab, "1L 1R 2R")
   choose(tab, "Virga")
   open_list(tab)
@@ -141,7 +141,7 @@ test "Remove asks first, and only the question's own Remove removes the sky" {
   expect tab.count(css("#yours li")) == 0 and tab.is_focused(css("#yours"))
   tab.reload()
   expect listed(tab) == []
-  tab.visit(link_to("Two", sky_b))
+  tab.visit(link_to("Two", par_three))
   expect listed(tab) == ["Two, 3 stars"]
 }
 
@@ -159,7 +159,7 @@ test "no slip on an entry's Remove loses its sky, and nor does leaving the quest
     (:held_space, :escape),
   )
 
-  tab = open_game(address: link_to("Two", sky_b))
+  tab = open_game(address: link_to("Two", par_three))
   open_list(tab)
   button = in_row("Two", "Remove")
   match slip {
@@ -182,7 +182,7 @@ test "no slip on an entry's Remove loses its sky, and nor does leaving the quest
       tab.click("Close")
     }
     // A link closes the list.
-    :link => tab.visit(link_to("One", sky_a))
+    :link => tab.visit(link_to("One", par_four))
     :reload => tab.reload()
   }
 
@@ -191,7 +191,7 @@ test "no slip on an entry's Remove loses its sky, and nor does leaving the quest
 
 test "no one button in the list takes a sky off it" {
   set_time_limit(2m)
-  tab = open_game(address: link_to("Two", sky_b))
+  tab = open_game(address: link_to("Two", par_three))
   open_list(tab)
   for number in 1..=tab.count(css("#yours li > button")) {
     tab.click(css("#yours li > button:nth-of-type({number})"))
@@ -203,12 +203,10 @@ test "no one button in the list takes a sky off it" {
 
 test "a double click or tap keeps the sky, even if the question's Remove comes up under it" {
   set_time_limit(2m)
-  tab = open_game(address: link_to("One", sky_a))
-  for drops in 6..=9 {
-    tab.visit(link_to("Cloud of {drops}", sky_a.replace("5", "{drops}")))
-  }
+  tab = open_game(address: link_to("One", par_four))
+  for drops in 6..=9 { tab.visit(link_to("Cloud of {drops}", with_cloud_of(drops))) }
 
-  tab.visit(link_to("Two", sky_b))
+  tab.visit(link_to("Two", par_three))
   tab.resize(320, 568)
   open_list(tab)
   (button, answer) = (in_row("Two", "Remove"), confirm_removal())
@@ -233,10 +231,10 @@ test "a double click or tap keeps the sky, even if the question's Remove comes u
 
 test "the question stays about its own sky as another tab changes the list, and goes with it" {
   set_time_limit(2m)
-  tab = open_game(address: link_to("Two", sky_b))
+  tab = open_game(address: link_to("Two", par_three))
   open_list(tab)
   tab.click("Remove")
-  other = open_game(address: link_to("One", sky_a))
+  other = open_game(address: link_to("One", par_four))
   tab.click(confirm_removal())
   expect listed(other) == ["One, 0 stars"]
   tab.click("Remove")

@@ -1,6 +1,6 @@
 import time { Date }
-import ../made/helpers as made { chart_of, made_level, sky_a }
-import ../rules/helpers { left, right }
+import ../made/helpers as made { made_level, par_four, unwinnable }
+import ../rules/helpers { chart_of, left, right }
 import ../rules/sky { Direction }
 
 fn reopened(session: Session) -> Session {
@@ -46,13 +46,13 @@ test "a title that no sky has, a win and a refused move each open the first unwo
 }
 
 test "a game in a made sky comes back, even under the name of another" {
-  var session = Session(made_level(each("First Drop", "Sky of 2027-03-01", "雨"), sky_a))
+  var session = Session(made_level(each("First Drop", "Sky of 2027-03-01", "雨"), par_four))
   _ = session.play(left(0))
   expect reopened(session) == session
 }
 
 test "a kept sky that has no par opens the first unwon one, and not the one of its name" {
-  chart = each("", chart_of(sky_a).replace("5", "3"), chart_of(sky_a).replace("\n", "..\n") + "__")
+  chart = each("", chart_of(unwinnable), chart_of(par_four).replace("\n", "..\n") + "__")
   kept = KeptGame { title: "Virga", moves: [], chart }
   expect opening(kept, Scores()) == Session(campaign.levels[0])
 }

@@ -1,8 +1,8 @@
 import ../levels/campaign
-import ../rules/helpers { right }
+import ../rules/helpers { chart_of, right }
 import ../rules/scores { Scores }
 import ../rules/session { Session }
-import ./helpers as made { chart_of, made_level, sky_a }
+import ./helpers as made { first_drop, made_level, par_four, unwinnable }
 
 test "a name is trimmed and cut to thirty characters, and a blank one is replaced" {
   (typed, name) = each(
@@ -48,7 +48,7 @@ test "typing a name, from start to end, gives the same name as pasting it" (
 }
 
 test "a design that the maker wouldn't write, or that has no par, is no level" {
-  chart = chart_of(sky_a)
+  chart = chart_of(par_four)
   expect Design { name: "A", chart }.level()?.par == 4
   design = each(
     Design { name: "", chart },
@@ -56,7 +56,7 @@ test "a design that the maker wouldn't write, or that has no par, is no level" {
     Design { name: "W".repeat(31), chart },
     Design { name: "A", chart: "{chart}\n" },
     Design { name: "A", chart: chart.replace("5", " 5") },
-    Design { name: "A", chart: chart.replace("5", "3") },
+    Design { name: "A", chart: chart_of(unwinnable) },
     Design { name: "A", chart: chart.replace("1", "_") },
   )
 
@@ -64,12 +64,11 @@ test "a design that the maker wouldn't write, or that has no par, is no level" {
 }
 
 test "made skies share a score just if they have the same cells, and never with the eighteen" {
-  first_drop = ". . 3 . . / . . ~ . . / . ~ . . . / _ _ 1 _ _"
   var session = Session(made_level("First Drop", first_drop)), scores = Scores()
   _ = session.play(right(2))
   scores.record(session)
   expect scores.stars(made_level("Another name", first_drop)) == 3
-  expect scores.stars(made_level("First Drop", sky_a)) == 0
+  expect scores.stars(made_level("First Drop", par_four)) == 0
   expect campaign.levels.all(level => scores.stars(level) == 0)
   expect json.encode(scores) == `{"best":{"made:..3..\n..~..\n.~...\n__1__":1}}`
 }

@@ -1,11 +1,11 @@
-import ./helpers { grid_of, sky_a }
+import ./helpers { grid_of, par_four }
 
 test "a draft begins as five columns and three layers of dry air over sand" {
   expect Grid.blank().chart() == ".....\n.....\n.....\n_____"
 }
 
 test "a piece takes the place of what was there" {
-  grid = grid_of(sky_a).with_piece(2, 0, :air(:cold(1))).with_piece(4, 3, :ground(:garden(3)))
+  grid = grid_of(par_four).with_piece(2, 0, :air(:cold(1))).with_piece(4, 3, :ground(:garden(3)))
   expect grid == grid_of(". . * . . / . . . . . / . . . . . / _ H 1 H 3")
 }
 

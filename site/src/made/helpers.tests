@@ -1,16 +1,27 @@
+// The skies that tests make. verdict.tests checks what's said of each here.
+import ../rules/helpers as rules { chart_of }
 import ../rules/level { Level }
 import ./design { Design }
 import ./grid { Grid }
 
-// The ticket's sky A, whose par is 4.
-pub const sky_a = ". . 5 . . / . . . . . / . . . . . / _ H 1 H _"
+// 1L 1R 2R 2L wins this in par.
+pub const par_four = with_cloud_of(5)
 
-// Two smaller ones, which are won in par by 1L 1R 2R.
-pub const sky_b = ". . 5 . . / . . . . . / _ H 1 H _"
-pub const sky_c = ". . 3 . . / . . . . . / _ _ 1 _ _"
+// The same, but its cloud is too small to wet the way down and still water the garden.
+pub const unwinnable = with_cloud_of(3)
 
-// A chart as the maker writes it, from one that's on a line with slashes between its rows.
-pub fn chart_of(rows: Str) -> Text { rows.replace(" ", "").replace("/", "\n") }
+// 1L 1R 2R wins each of these in par.
+pub const par_three = ". . 5 . . / . . . . . / _ H 1 H _"
+pub const hayless = ". . 3 . . / . . . . . / _ _ 1 _ _"
+
+// The cells of the first level, which 3R wins.
+pub const first_drop = ". . 3 . . / . . ~ . . / . ~ . . . / _ _ 1 _ _"
+
+pub const too_big =
+  "9 9 9 . . . / . . o . . . / . o . . ~ . / . . . o . . / ~ . . . . . / 3 _ 3 _ 3 3"
+
+// With 4 to 9 drops, each is a different sky whose par is 4.
+pub fn with_cloud_of(drops: Int) -> Text { ". . {drops} . . / . . . . . / . . . . . / _ H 1 H _" }
 
 pub fn grid_of(rows: Str) -> Grid { Grid.read(chart_of(rows)) else panic("not a grid") }
 

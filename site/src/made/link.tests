@@ -1,8 +1,9 @@
+import ../rules/helpers { chart_of }
 import ./design { name_for }
-import ./helpers { chart_of, sky_a }
+import ./helpers as made { par_four, unwinnable }
 
 test "a link is written as README.md says, so that those already sent go on working" {
-  expect write_link(Design { name: "A Nameless Sky", chart: chart_of(sky_a) })
+  expect write_link(Design { name: "A Nameless Sky", chart: chart_of(par_four) })
     == "eyJuYW1lIjoiQSBOYW1lbGVzcyBTa3kiLCJjaGFydCI6Ii4uNS4uXG4uLi4uLlxuLi4uLi5cbl9IMUhfIn0"
 }
 
@@ -14,5 +15,5 @@ test "a link holds any name, and no shorter part of it can be read" (typed: Text
 }
 
 test "a sky that has no par has no link" {
-  expect write_link(Design { name: "A", chart: chart_of(sky_a).replace("5", "3") }) is none
+  expect write_link(Design { name: "A", chart: chart_of(unwinnable) }) is none
 }

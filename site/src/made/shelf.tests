@@ -1,11 +1,12 @@
-import ./helpers { chart_of, sky_a }
+import ../rules/helpers { chart_of }
+import ./helpers as made { par_four, with_cloud_of }
 
 fn entry(name: Str, rows: Str) -> Entry {
   Entry { design: Design { name, chart: chart_of(rows) }, par: 4 }
 }
 
 fn read_between(saved: Str) -> List<Text>? {
-  (first, last) = (entry("First", sky_a), entry("Last", sky_a.replace("5", "6")))
+  (first, last) = (entry("First", par_four), entry("Last", with_cloud_of(6)))
   entries = try read_shelf("[{json.encode(first)},{saved},{json.encode(last)}]")
   entries.map(it => it.design.name)
 }
@@ -15,7 +16,7 @@ test "any JSON that isn't an entry is ignored by itself" (sample: json.Sample) {
 }
 
 test "so is an entry that's damaged, outside the limits or a repeat" {
-  sound = json.encode(entry("Middle", sky_a.replace("5", "7")))
+  sound = json.encode(entry("Middle", with_cloud_of(7)))
   expect read_between(sound) == ["First", "Middle", "Last"]
   (part, damage) = each(
     (":4", ":-4"),
@@ -31,7 +32,7 @@ test "so is an entry that's damaged, outside the limits or a repeat" {
 }
 
 test "half of a surrogate pair in a name is read as a replacement character" {
-  saved = json.encode(entry("Middle", sky_a.replace("5", "7"))).replace("Middle", `\ud800`)
+  saved = json.encode(entry("Middle", with_cloud_of(7))).replace("Middle", `\ud800`)
   expect read_between(saved) == ["First", "\u{fffd}", "Last"]
 }
 
@@ -44,7 +45,7 @@ fn after(entries: [Entry], changes: [Change]) -> List<Entry> {
   var changed: List<Entry> = entries
   for change in changes {
     (:open(drops, _) | :remove(drops)) = change
-    sky = entry(if change is :open(_, true) { "A" } else { "B" }, sky_a.replace("5", "{drops}"))
+    sky = entry(if change is :open(_, true) { "A" } else { "B" }, with_cloud_of(drops))
     unshelve(edit changed, sky.design.chart)
     if change is :open(..) { changed.insert(0, sky) }
   }

@@ -1,27 +1,32 @@
 import ../levels/campaign
 import ../rules/solver { count_positions }
-import ./helpers { grid_of, sky_a }
+import ./helpers {
+  first_drop, grid_of, hayless, par_four, par_three, too_big, unwinnable, with_cloud_of,
+}
 
 test "the verdict is the first that applies" {
   (rows, verdict) = each(
     (". . . / . . . / _ H _", Verdict.needs_garden),
     (". 9 . / . . . / _ H _", Verdict.needs_garden),
     ("* * * / ~ o ~ / _ 1 _", Verdict.needs_cloud),
-    (". . 3 . . / . . . . . / . . . . . / _ H 1 H _", Verdict.hopeless),
-    (sky_a, Verdict.par(4)),
-    (". . 5 . . / . . . . . / _ H 1 H _", Verdict.par(3)),
+    (unwinnable, Verdict.hopeless),
+    (par_four, Verdict.par(4)),
+    (par_three, Verdict.par(3)),
+    (hayless, Verdict.par(3)),
+    (first_drop, Verdict.par(1)),
     (
       "4 . . . . 5 / * . . . . . / . . o . . ~ / ~ . o . . . / . . . . . . / H 1 H H 2 _",
       Verdict.par(8),
     ),
     ("4 . . . . / * . . . . / . . o . . / ~ . o . . / H 1 H H 2", Verdict.par(8)),
-    (
-      "9 9 9 . . . / . . o . . . / . o . . ~ . / . . . o . . / ~ . . . . . / 3 _ 3 _ 3 3",
-      Verdict.too_big,
-    ),
+    (too_big, Verdict.too_big),
   )
 
   expect verdict_on(grid_of(rows)) == verdict
+}
+
+test "spare drops in a cloud leave its sky's par as it was" {
+  expect verdict_on(grid_of(with_cloud_of(each(4..10)))) == :par(4)
 }
 
 test "a sky that's won in one move is too big if its hints could be slow" {

@@ -1,3 +1,5 @@
+import ./helpers { sky_of }
+
 test "each mark is read into its place" {
   sky = read_sky("4 ~ o\n. * 1\nH _ 2") else panic("the chart wasn't read")
   expect sky.columns == [
@@ -6,6 +8,10 @@ test "each mark is read into its place" {
     Column { air: [:cold(0), :cloud(1)], plot: :garden(2) },
   ]
   expect sky.layers == 2 and sky.water == 7
+}
+
+test "spaces in a chart mean nothing, wherever they are" {
+  expect read_sky(" 4 ~  o \n .*1 \n H _ 2") == sky_of("4 ~ o / . * 1 / H _ 2")
 }
 
 test "a chart that's empty, ragged or has a strange mark is refused" {

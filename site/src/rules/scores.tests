@@ -1,10 +1,9 @@
 import json
-import ./helpers { left, right }
+import ./helpers { left, level_of, right }
 import ./sky { Move }
 
 fn after(title: Str, moves: [Move]) -> Session {
-  var session =
-    Session(Level { title, note: "", hour: :morning, par: 1, chart: ". 3 . .\n1 _ _ H" })
+  var session = Session(level_of(title, ". 3 . . / 1 _ _ H"))
   for move in moves { _ = session.play(move) }
 
   session

@@ -1,19 +1,18 @@
-import ./helpers { left, right }
+import ./helpers { left, level_of, right }
 import ./sky { Direction }
 
-fn level_of(rows: Str) -> Level {
-  Level { title: rows, note: "", hour: :morning, par: 1, chart: rows.replace("/", "\n") }
-}
-
 // The first has hay and cold air, and the second has one layer fewer.
-const charts: List<Text> = [". 4 . / o . ~ / . ~ . / 1 H _", "3 . / . ~ / _ 2"]
+const levels: List<Level> = [
+  level_of("First", ". 4 . / o . ~ / . ~ . / 1 H _"),
+  level_of("Second", "3 . / . ~ / _ 2"),
+]
 
 type Layer = Size where it <= 3
 type Step = slide(Layer, Direction) | undo | restart | hint | open(is_second: Bool)
 
 // The model keeps a copy of each earlier game, where a session plays its moves again.
 test "a session agrees with a plain stack of games" (steps: List<Step>) {
-  var session = Session(level_of(charts[0]))
+  var session = Session(levels[0])
   var games: List<Game> = [session.level.start()], has_asked = false, was_helped = false
   for step in steps {
     var game = copy games[games.size - 1]
@@ -37,7 +36,7 @@ test "a session agrees with a plain stack of games" (steps: List<Step>) {
         has_asked = game.outcome() == :playing
       }
       :open(is_second) => {
-        level = level_of(charts[if is_second { 1 } else { 0 }])
+        level = levels[if is_second { 1 } else { 0 }]
         session = Session(level)
         games = [level.start()]
       }
@@ -52,7 +51,7 @@ test "a session agrees with a plain stack of games" (steps: List<Step>) {
 }
 
 test "a hint outlasts a refused move, and goes with a real one" {
-  var session = Session(level_of(charts[1]))
+  var session = Session(levels[1])
   session.ask_for_hint()
   expect session.play(left(2)) is none and session.undo() is none and session.hint is not none
   expect session.play(right(0)) is not none and session.hint is none
