@@ -8,16 +8,16 @@ const blockStorage = `for (const name of ["localStorage", "sessionStorage", "ind
 }`;
 
 await withTab(async (tab) => {
-  await tab.send("Page.addScriptToEvaluateOnNewDocument", { source: blockStorage });
+  await tab.runAtEachLoad(blockStorage);
   await tab.visit();
   for (const key of ["ArrowDown", "ArrowLeft", "z", "ArrowDown", "ArrowDown", "ArrowRight"]) {
     await tab.press(key);
   }
-  await tab.until("document.querySelector('.ending h3') !== null");
+  await tab.waitFor(".ending h3");
   assert.equal(await tab.text(".ending p"), "1 move, and it can't be done in fewer.");
 
   for (const key of ["r", "h", "ArrowRight"]) await tab.press(key);
-  await tab.until("document.querySelector('.ending h3') !== null");
+  await tab.waitFor(".ending h3");
   assert.equal(await tab.text(".ending p"), "1 move, with a hint. Win without one for three stars.");
 
   await tab.visit();

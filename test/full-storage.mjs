@@ -29,8 +29,8 @@ await withTab(async (tab, openTab) => {
 
   // The two that are waiting wouldn't fit in One's place, but its removal is saved all the same.
   await tab.click("Made sky");
-  await tab.read(`document.querySelector("#yours li:last-child > button:last-of-type").click()`);
-  await tab.until(`document.querySelector(".confirm") !== null`);
+  await tab.clickMatch("#yours li:last-child > button:last-of-type");
+  await tab.waitFor(".confirm");
   await tab.click("Remove");
   assert.deepEqual(await savedNames(tab), []);
 

@@ -39,17 +39,13 @@ function unlike(pictures, others, edge = 7) {
 }
 
 await withTab(async (tab) => {
-  const focus = (selector) => tab.read(`document.querySelector("${selector}").focus()`);
-  const click = (selector) => tab.read(`document.querySelector("${selector}").click()`);
-  const focusName = () => focus("[aria-label='Name']");
+  const focusName = () => tab.focus("[aria-label='Name']");
 
   async function setColors(forced, theme) {
-    await tab.send("Emulation.setEmulatedMedia", {
-      features: [
-        { name: "forced-colors", value: forced },
-        { name: "prefers-color-scheme", value: theme },
-        { name: "prefers-reduced-motion", value: "reduce" },
-      ],
+    await tab.emulateMedia({
+      "forced-colors": forced,
+      "prefers-color-scheme": theme,
+      "prefers-reduced-motion": "reduce",
     });
     await tab.frames(2);
   }
@@ -75,18 +71,17 @@ await withTab(async (tab) => {
       const look = async () => (await tab.pictures(control, 6))[0];
       let unfocused = atFirst[index];
       if (wasChosen !== null) {
-        await click(control);
+        await tab.clickMatch(control);
         await focusName();
         unfocused = await look();
         assert.ok(wasChosen || ringBetween(atFirst[index], unfocused) > 2, `${name} is seen as chosen`);
       }
-      await focus(control);
+      await tab.focus(control);
       assert.ok(ringBetween(unfocused, await look()) > 0.5, `${name} is seen to have the focus`);
     }
   }
 
-  const screen = { width: 800, height: 720, deviceScaleFactor: 1, mobile: false };
-  await tab.send("Emulation.setDeviceMetricsOverride", screen);
+  await tab.resize(800, 720);
   await tab.visit();
   for (const theme of ["light", "dark"]) {
     await setColors("active", theme);
@@ -97,7 +92,7 @@ await withTab(async (tab) => {
     const cloud = "[aria-label='cloud of 3']";
     const [emptyCell] = await tab.pictures("#cell-0-0");
     const [unchosen] = await tab.pictures(cloud, 3);
-    for (const selector of [cloud, "#cell-0-0"]) await click(selector);
+    for (const selector of [cloud, "#cell-0-0"]) await tab.clickMatch(selector);
     await focusName();
     assert.ok(ringBetween(emptyCell, (await tab.pictures("#cell-0-0"))[0]) > 3, "the cloud shows");
     assert.ok(ringBetween(unchosen, (await tab.pictures(cloud, 3))[0]) > 2, "it's seen to be chosen");

@@ -27,18 +27,13 @@ const loseCanvas = `{
 }`;
 
 await withTab(async (tab) => {
-  const setMotion = (value) =>
-    tab.send("Emulation.setEmulatedMedia", { features: [{ name: "prefers-reduced-motion", value }] });
-  const resize = (width, height, deviceScaleFactor = 1) =>
-    tab.send("Emulation.setDeviceMetricsOverride", { width, height, deviceScaleFactor, mobile: false });
-  const click = (selector) => tab.read(`document.querySelector("${selector}").click()`);
   const picture = () => tab.read("document.querySelector('#scenery').toDataURL()");
 
   // A change of size wipes the canvas, so nothing of an earlier painting is left in this one.
   async function freshPicture() {
     const [width, height, ratio] = await tab.read("[innerWidth, innerHeight, devicePixelRatio]");
     for (const across of [width + 20, width]) {
-      await resize(across, height, ratio);
+      await tab.resize(across, height, ratio);
       await tab.until(`innerWidth === ${across}`);
       await tab.frames(3);
     }
@@ -65,9 +60,9 @@ await withTab(async (tab) => {
     }
   }
 
-  await tab.send("Page.addScriptToEvaluateOnNewDocument", { source: countFills });
-  await setMotion("reduce");
-  await resize(800, 600);
+  await tab.runAtEachLoad(countFills);
+  await tab.emulateMedia({ "prefers-reduced-motion": "reduce" });
+  await tab.resize(800, 600);
   await tab.visit();
   await tab.press("h", "KeyH");
   await tab.until(`getComputedStyle(document.querySelector(".hinted svg")).backgroundColor
@@ -76,21 +71,21 @@ await withTab(async (tab) => {
   assert.equal(await tab.read(endlessAnimations), 0, "the hinted arrow pulses");
   assert.ok(!(await isPaintedDuring(() => sleep(5000))), "a still picture was painted");
 
-  await resize(700, 560);
+  await tab.resize(700, 560);
   await tab.until("document.querySelector('#scenery').width === 700");
   await comeToRest("a resize");
 
   const dry = await picture();
-  await click(".hinted");
+  await tab.clickMatch(".hinted");
   assert.ok(await isPaintedDuring(() => tab.frames(5)), "the rain wasn't painted");
-  await tab.until("document.querySelector('.ending h3') !== null");
+  await tab.waitFor(".ending h3");
   await comeToRest("a win");
   assert.notEqual(await picture(), dry);
 
   // Whatever changes the picture, all motion ends, and on just what a fresh painting would show.
   const changes = {
     "Undo": () => tab.press("z", "KeyZ"),
-    "a move": () => click(".arrow.left"),
+    "a move": () => tab.clickMatch(".arrow.left"),
     "Restart": () => tab.press("r", "KeyR"),
     "a drag that's held": async () => {
       await pointer("mousePressed", 0);
@@ -107,11 +102,11 @@ await withTab(async (tab) => {
     "the end of that forecast": () =>
       tab.send("Input.dispatchKeyEvent", { type: "keyUp", key: "ArrowLeft", modifiers: shift }),
     "another sky": async () => {
-      await click("#skies");
-      await click(".tile.evening");
+      await tab.clickMatch("#skies");
+      await tab.clickMatch(".tile.evening");
     },
     "larger text": () => tab.read("document.documentElement.style.fontSize = '20px'"),
-    "a sharper screen": () => resize(700, 560, 1.5),
+    "a sharper screen": () => tab.resize(700, 560, 1.5),
     "the browser's loss of the canvas": () => tab.read(loseCanvas),
   };
   for (const [name, change] of Object.entries(changes)) {
@@ -126,7 +121,7 @@ await withTab(async (tab) => {
 
   // Without reduced motion, the clouds bob and the arrow pulses.
   await tab.press("h", "KeyH");
-  await setMotion("no-preference");
+  await tab.emulateMedia({ "prefers-reduced-motion": "no-preference" });
   await tab.until(`${endlessAnimations} === 1`);
   for (let i = 0; i < 5; i++) assert.ok(await isPaintedDuring(() => tab.frames(2)));
 });

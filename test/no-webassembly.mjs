@@ -25,8 +25,7 @@ const allSaved = "[{ ...localStorage }, { ...sessionStorage }]";
 
 await withTab(async (tab) => {
   async function expectToBeTold(address) {
-    await tab.send("Page.navigate", { url: "about:blank" });
-    await tab.until("location.href === 'about:blank'");
+    await tab.leave();
     await tab.send("Page.navigate", { url: address });
     await tab.until("location.href !== 'about:blank' && document.readyState === 'complete'");
 
@@ -41,8 +40,7 @@ await withTab(async (tab) => {
     assert.ok(Math.max(...greens) - Math.min(...greens) > 160);
   }
 
-  const phone = { width: 320, height: 568, deviceScaleFactor: 1, mobile: false };
-  await tab.send("Emulation.setDeviceMetricsOverride", phone);
+  await tab.resize(320, 568);
   await expectToBeTold(tab.linkTo("One", one));
   assert.deepEqual(await tab.read(allSaved), [{}, {}]);
 
@@ -56,7 +54,7 @@ await withTab(async (tab) => {
 }, ["--js-flags=--jitless"]);
 
 await withTab(async (tab) => {
-  await tab.send("Page.addScriptToEvaluateOnNewDocument", { source: watchForSentence });
+  await tab.runAtEachLoad(watchForSentence);
   await tab.visitSky("One", one);
   assert.deepEqual([await tab.text("h2"), await tab.read("window.wasTold")], ["One", false]);
 });

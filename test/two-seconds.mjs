@@ -1,7 +1,7 @@
 #!/usr/bin/env node
 // Times verdicts, links and hints in the built page, on the skies that take the most work.
 import assert from "node:assert/strict";
-import { withTab } from "./support/chromium.mjs";
+import { chartOf, withTab } from "./support/chromium.mjs";
 
 // A random search found the first three, which have just under 20,000 positions.
 const latestWin = ".....9/....o1/...~../..~.~./~.~.5./231111";
@@ -25,13 +25,11 @@ async function timed(what, steps) {
 
 await withTab(async (tab) => {
   // Chromium paints in software here, and that isn't what's being timed.
-  await tab.send("Emulation.setEmulatedMedia", {
-    features: [{ name: "prefers-reduced-motion", value: "reduce" }],
-  });
+  await tab.emulateMedia({ "prefers-reduced-motion": "reduce" });
 
   await tab.visit();
   for (const [rows, verdict] of verdicts) {
-    const draft = JSON.stringify({ name: "", chart: rows.replaceAll("/", "\n") });
+    const draft = JSON.stringify({ name: "", chart: chartOf(rows) });
     await tab.read(`localStorage.setItem("draft", ${JSON.stringify(draft)})`);
     await tab.visit();
     await tab.click("Sky 1 of 18");

@@ -10,6 +10,9 @@ import { setTimeout as sleep } from "node:timers/promises";
 const loopback = "127.0.0.1";
 const contentTypes = { ".html": "text/html", ".js": "text/javascript", ".svg": "image/svg+xml" };
 
+// The scripts write a sky on one line, with slashes between its rows.
+export const chartOf = (rows) => rows.replaceAll("/", "\n");
+
 // Runs the steps on a blank tab with nothing saved, and then closes all that it started. They're
 // also given a function that opens another tab. `flags` are for Chromium.
 export async function withTab(steps, flags = []) {
@@ -41,6 +44,9 @@ export async function withTab(steps, flags = []) {
   }
 }
 
+// An expression for the page to run.
+const firstMatch = (selector) => `document.querySelector(${JSON.stringify(selector)})`;
+
 class Tab {
   // `send` makes a call of the DevTools protocol.
   constructor(url, send) {
@@ -54,10 +60,14 @@ class Tab {
     await this.until("!window.isLeaving && document.querySelector('#scenery')?.width > 300");
   }
 
-  // Loads the page afresh by a link to a sky, whose rows have slashes between them.
-  async visitSky(name, rows) {
+  async leave() {
     await this.send("Page.navigate", { url: "about:blank" });
     await this.until("location.href === 'about:blank'");
+  }
+
+  // Loads the page afresh by a link to a sky.
+  async visitSky(name, rows) {
+    await this.leave();
     await this.followLink(name, rows);
   }
 
@@ -69,8 +79,24 @@ class Tab {
   }
 
   linkTo(name, rows) {
-    const design = JSON.stringify({ name, chart: rows.replaceAll("/", "\n") });
+    const design = JSON.stringify({ name, chart: chartOf(rows) });
     return `${this.url}#${Buffer.from(design).toString("base64url")}`;
+  }
+
+  // The source runs whenever a page loads, before any script of the page's own.
+  runAtEachLoad(source) {
+    return this.send("Page.addScriptToEvaluateOnNewDocument", { source });
+  }
+
+  resize(width, height, deviceScaleFactor = 1) {
+    const screen = { width, height, deviceScaleFactor, mobile: false };
+    return this.send("Emulation.setDeviceMetricsOverride", screen);
+  }
+
+  // Takes such as { "forced-colors": "active" }, in place of whatever was emulated before.
+  emulateMedia(values) {
+    const features = Object.entries(values).map(([name, value]) => ({ name, value }));
+    return this.send("Emulation.setEmulatedMedia", { features });
   }
 
   // Clicks the button that has this label or text. One in a dialog comes before one behind it.
@@ -78,6 +104,14 @@ class Tab {
     await this.read(`[...([...document.querySelectorAll("dialog")].at(-1) ?? document).querySelectorAll("button")]
       .find((it) => (it.ariaLabel ?? it.textContent) === ${JSON.stringify(name)}).click()`);
     await this.frames(1);
+  }
+
+  clickMatch(selector) {
+    return this.read(`${firstMatch(selector)}.click()`);
+  }
+
+  focus(selector) {
+    return this.read(`${firstMatch(selector)}.focus()`);
   }
 
   // The value of an expression in the page.
@@ -98,6 +132,10 @@ class Tab {
     }
   }
 
+  waitFor(selector) {
+    return this.until(`${firstMatch(selector)} !== null`);
+  }
+
   frames(count) {
     return this.read(`(async () => {
       for (let i = 0; i < ${count}; i++) await new Promise(requestAnimationFrame);
@@ -105,7 +143,7 @@ class Tab {
   }
 
   text(selector) {
-    return this.read(`document.querySelector("${selector}").textContent`);
+    return this.read(`${firstMatch(selector)}.textContent`);
   }
 
   // What the screen shows of each match and a margin round it, as rows of [red, green, blue].
