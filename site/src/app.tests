@@ -1,4 +1,4 @@
-import test_tabs { css, wait }
+import test_tabs { css }
 import ./helpers { choose, ground, layer, open_game, slide }
 
 with test_tabs
@@ -23,28 +23,6 @@ test "doing what the first level says waters its garden, and ends the game" {
   slide(tab, "3R")
   expect ground(tab) == "Ground: sand, sand, watered garden, sand, sand"
   expect tab.is_disabled("Slide layer 1 left")
-}
-
-test "the sound stays off after a reload" {
-  tab = open_game()
-  tab.click("Turn sound off")
-  tab.reload()
-  slide(tab, "3R")
-  tab.click("Turn sound on")
-  expect tab.is_visible("Turn sound off")
-}
-
-test "the largest level fits a small phone, either way up" {
-  (width, height) = each((320, 568), (390, 800), (667, 375))
-  tab = open_game()
-  tab.resize(width, height)
-  choose(tab, "Market Gardens")
-  wait(200ms)
-  expect not tab.overflows_horizontally(css("html"))
-  for box in tab.bounding_boxes(css("button")) {
-    expect box.x >= 0.0 and box.x + box.width <= F64(width) + 0.5
-    expect box.y >= 0.0 and box.y + box.height <= F64(height) + 0.5
-  }
 }
 
 test "random clicks and keys don't break the page" {

@@ -122,6 +122,12 @@ pub fn open_maker(tab: BrowserTab) {
   tab.click("Make a sky")
 }
 
+// Names the draft, and plays it.
+pub fn play_as(tab: BrowserTab, name: Str) {
+  tab.type("Name", name)
+  tab.click("Play")
+}
+
 pub fn verdict(tab: BrowserTab) -> Text { tab.texts(css("#verdict")).join("") }
 
 const air_pieces: List<(Text, Text)> = [

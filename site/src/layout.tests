@@ -1,8 +1,8 @@
 // Whatever the window's size, nothing on the page lies over anything else or runs off its side.
 import test_tabs { BrowserTab, css, open_blank_tab, role, wait }
 import ./helpers {
-  choose, confirm_removal, drawn, is_hinted, link_to, list_button, listed, piece_name, slide,
-  verdict,
+  choose, confirm_removal, drawn, is_hinted, link_to, list_button, listed, open_game, piece_name,
+  slide, verdict,
 }
 import ./levels/campaign
 import ./made/helpers as made { par_three }
@@ -53,6 +53,19 @@ test "every level's title, note and hint have room" {
 
   // A hint takes the note's place, so they're measured apart.
   expect crowded_windows(tab, ["h2, .note", "h2, mark"]) == []
+}
+
+test "the largest level fits a small phone, either way up" {
+  (width, height) = each((320, 568), (390, 800), (667, 375))
+  tab = open_game()
+  tab.resize(width, height)
+  choose(tab, "Market Gardens")
+  wait(200ms)
+  expect not tab.overflows_horizontally(css("html"))
+  for box in tab.bounding_boxes(css("button")) {
+    expect box.x >= 0.0 and box.x + box.width <= F64(width) + 0.5
+    expect box.y >= 0.0 and box.y + box.height <= F64(height) + 0.5
+  }
 }
 
 test "every kind of ending has room" {

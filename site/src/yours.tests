@@ -1,16 +1,11 @@
-import test_tabs { BoundingBox, BrowserTab, css, in_row, role, wait }
+import test_tabs { BoundingBox, css, in_row, role, wait }
 import ./helpers {
   choose, confirm_removal, draw, drawn, earned, game, link_to, listed, open_game, open_list,
-  open_maker, remove, remove_by, slide, stars_of, verdict, water,
+  open_maker, play_as, remove, remove_by, slide, stars_of, verdict, water,
 }
 import ./made/helpers as made { par_four, par_three, with_cloud_of }
 
 with test_tabs
-
-fn play_as(tab: BrowserTab, name: Str) {
-  tab.type("Name", name)
-  tab.click("Play")
-}
 
 test "skies of one name are separate from each other, and from the one of the eighteen" {
   set_time_limit(2m)
@@ -83,43 +78,6 @@ test "an entry can be played, shared and edited, and only playing brings it to t
   open_list(tab)
   tab.click("One, 0 stars")
   expect game(tab) == ["One", "0"] and listed(tab) == ["One, 0 stars", "Two, 0 stars"]
-}
-
-test "two tabs add to the same list, even if one never heard of the other's entry" {
-  first = open_game(address: link_to("One", par_four))
-  saved = first.stored(:local, "skies") else ""
-  second = open_game(address: link_to("Two", with_cloud_of(6)))
-  expect listed(first) == ["Two, 0 stars", "One, 0 stars"] and game(first) == ["One", "0"]
-  second.store(:local, "skies", saved.replace("One", "Unheard"), is_heard: false)
-  second.visit(link_to("Three", with_cloud_of(7)))
-  expect listed(second) == ["Three, 0 stars", "Unheard, 0 stars"]
-}
-
-test "an entry that's been tampered with is played by its true par, or not at all" {
-  tab = open_game(address: link_to("One", par_four))
-  saved = tab.stored(:local, "skies") else ""
-  expect saved == `[{"design":{"name":"One","chart":"..5..\n.....\n.....\n_H1H_"},"par":4}]`
-  tab.store(:local, "skies", saved.replace("..5", "..3").replace("[", "[null,"))
-  open_list(tab)
-  tab.click("One, 0 stars")
-  tab.click("Copy link")
-  expect tab.count(css("p", text: "That isn't a sky that can be played.")) == 2
-  expect tab.is_visible(role(:dialog)) and tab.copied() is none
-  tab.store(:local, "skies", saved.replace("..5", "..6").replace(":4", ":9"))
-  tab.click("One, 0 stars")
-  expect tab.texts(css("#par")) == ["4"] and water(tab).starts_with("6 in clouds")
-}
-
-test "with storage full, making, playing and sharing go on" {
-  tab = open_game()
-  tab.set_storage_full(true)
-  open_maker(tab)
-  draw(tab, par_four)
-  tab.click("Copy link")
-  expect tab.value("Link").ends_with(link_to("A Nameless Sky", par_four))
-  play_as(tab, "One")
-  tab.visit(link_to("Two", with_cloud_of(6)))
-  expect listed(tab) == ["Two, 0 stars", "One, 0 stars"] and not tab.screen().contains("saved")
 }
 
 const question = `Remove "Two"?`

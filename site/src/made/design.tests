@@ -1,8 +1,5 @@
-import ../levels/campaign
-import ../rules/helpers { chart_of, right }
-import ../rules/scores { Scores }
-import ../rules/session { Session }
-import ./helpers as made { first_drop, made_level, par_four, unwinnable }
+import ../rules/helpers { chart_of }
+import ./helpers as made { made_level, par_four, unwinnable }
 
 test "a name is trimmed and cut to thirty characters, and a blank one is replaced" {
   (typed, name) = each(
@@ -61,14 +58,4 @@ test "a design that the maker wouldn't write, or that has no par, is no level" {
   )
 
   expect design.level() is none
-}
-
-test "made skies share a score just if they have the same cells, and never with the eighteen" {
-  var session = Session(made_level("First Drop", first_drop)), scores = Scores()
-  _ = session.play(right(2))
-  scores.record(session)
-  expect scores.stars(made_level("Another name", first_drop)) == 3
-  expect scores.stars(made_level("First Drop", par_four)) == 0
-  expect campaign.levels.all(level => scores.stars(level) == 0)
-  expect json.encode(scores) == `{"best":{"made:..3..\n..~..\n.~...\n__1__":1}}`
 }

@@ -1,4 +1,6 @@
 import json
+import ../levels/campaign
+import ../made/helpers as made { first_drop, made_level, par_four }
 import ./helpers { left, level_of, right }
 import ./sky { Move }
 
@@ -25,6 +27,16 @@ test "each level keeps its own best win, in the form that browsers already hold"
   expect json.encode(scores) == `{"best":{"A":2,"B":3}}`
   scores.record(after("B", [left(0)]))
   expect json.encode(scores) == `{"best":{"A":2,"B":1}}`
+}
+
+test "made skies share a score just if they have the same cells, and never with the eighteen" {
+  var session = Session(made_level("First Drop", first_drop)), scores = Scores()
+  _ = session.play(right(2))
+  scores.record(session)
+  expect scores.stars(made_level("Another name", first_drop)) == 3
+  expect scores.stars(made_level("First Drop", par_four)) == 0
+  expect campaign.levels.all(level => scores.stars(level) == 0)
+  expect json.encode(scores) == `{"best":{"made:..3..\n..~..\n.~...\n__1__":1}}`
 }
 
 type Entry = whole(Int) | half_over(i32) | quoted(Int) | listed(i32) | other(json.Sample)

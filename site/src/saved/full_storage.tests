@@ -1,11 +1,56 @@
-// What two tabs save between them, when storage has been full for a while.
+// What the page does while storage is full, and what two tabs save between them once it has room.
+// test/full-storage.mjs fills a real browser's.
 import random { Rng }
-import test_tabs { BrowserTab, css }
-import ./helpers { choose, earned, link_to, listed, open_game, open_list, remove, slide }
-import ./levels/campaign
-import ./made/helpers as made { hayless, par_four, par_three }
+import test_tabs { BrowserTab, css, wait }
+import ../helpers {
+  choose, draw, earned, game, is_hinted, link_to, listed, moves, open_game, open_list, open_maker,
+  play_as, remove, slide,
+}
+import ../levels/campaign
+import ../made/helpers as made { hayless, par_four, par_three, with_cloud_of }
 
 with test_tabs
+
+test "with storage full, play goes on, and only a win brings a notice" {
+  tab = open_game()
+  tab.set_storage_full(true)
+  slide(tab, "1L 1R")
+  tab.click("Undo")
+  expect moves(tab) == "1" and not tab.screen().contains("saved")
+  slide(tab, "1R 3R")
+  expect tab.screen().contains("saved")
+  tab.click("Next sky")
+  slide(tab, "1R")
+  expect game(tab) == ["Virga", "1"] and earned(tab) == "You have 1 of 54 stars."
+  tab.set_storage_full(false)
+  slide(tab, "1R")
+  tab.reload()
+  expect game(tab) == ["Virga", "2"] and tab.browser_messages().is_empty()
+}
+
+test "with storage full, a hinted game carries on, and never comes back without its hint" {
+  tab = open_game(address: link_to("One", par_four))
+  slide(tab, "1L")
+  tab.set_storage_full(true)
+  tab.click("Hint")
+  wait(1s)
+  tab.visit(link_to("Two", par_four))
+  expect game(tab) == ["Two", "1"] and is_hinted(tab) and not tab.screen().contains("saved")
+  tab.reload()
+  expect game(tab) == ["First Drop", "0"]
+}
+
+test "with storage full, making, playing and sharing go on" {
+  tab = open_game()
+  tab.set_storage_full(true)
+  open_maker(tab)
+  draw(tab, par_four)
+  tab.click("Copy link")
+  expect tab.value("Link").ends_with(link_to("A Nameless Sky", par_four))
+  play_as(tab, "One")
+  tab.visit(link_to("Two", with_cloud_of(6)))
+  expect listed(tab) == ["Two, 0 stars", "One, 0 stars"] and not tab.screen().contains("saved")
+}
 
 test "a win that couldn't be saved is saved with the next, beside another tab's" {
   tab = open_game()

@@ -1,9 +1,9 @@
-// What comes back after a reload, or on a later visit.
+// The game that comes back after a reload, or on a later visit.
 import test_tabs { css, role, wait }
-import ./helpers {
+import ../helpers {
   choose, earned, game, is_hinted, link_to, moves, open_game, open_list, slide, stars_of, water,
 }
-import ./made/helpers as made { par_four }
+import ../made/helpers as made { par_four }
 
 with test_tabs
 
@@ -148,33 +148,4 @@ test "choosing the open sky keeps its game, even over one that this tab never he
   expect tab.count(css(".chosen, .hinted")) == 2
   tab.reload()
   expect game(tab) == ["First Drop", "1"] and stars_of(tab, "First Drop") == 0
-}
-
-test "with storage full, play goes on, and only a win brings a notice" {
-  tab = open_game()
-  tab.set_storage_full(true)
-  slide(tab, "1L 1R")
-  tab.click("Undo")
-  expect moves(tab) == "1" and not tab.screen().contains("saved")
-  slide(tab, "1R 3R")
-  expect tab.screen().contains("saved")
-  tab.click("Next sky")
-  slide(tab, "1R")
-  expect game(tab) == ["Virga", "1"] and earned(tab) == "You have 1 of 54 stars."
-  tab.set_storage_full(false)
-  slide(tab, "1R")
-  tab.reload()
-  expect game(tab) == ["Virga", "2"] and tab.browser_messages().is_empty()
-}
-
-test "with storage full, a hinted game carries on, and never comes back without its hint" {
-  tab = open_game(address: link_to("One", par_four))
-  slide(tab, "1L")
-  tab.set_storage_full(true)
-  tab.click("Hint")
-  wait(1s)
-  tab.visit(link_to("Two", par_four))
-  expect game(tab) == ["Two", "1"] and is_hinted(tab) and not tab.screen().contains("saved")
-  tab.reload()
-  expect game(tab) == ["First Drop", "0"]
 }
