@@ -41,7 +41,7 @@ test "the animation ends on the sky that the rules gave" {
   }
 }
 
-test "so does that of any column that a player could make, at every moment on the way" (
+test "any column's animation can be drawn at every moment, from its old cells to its new" (
   air: (Cell, Cell, Cell, Cell, Cell),
 ) {
   column = Column { air: [air.0, air.1, air.2, air.3, air.4], plot: :sand }

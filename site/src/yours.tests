@@ -187,7 +187,7 @@ test "a double click or tap keeps the sky, even if the question's Remove comes u
   expect tab.is_visible(question) and tab.count(css("#yours li")) == 6
 }
 
-test "the question stays about its own sky as another tab changes the list, and goes with it" {
+test "the question before a removal stays about its sky as another tab changes the list, and goes with it" {
   set_time_limit(2m)
   tab = open_game(address: link_to("Two", par_three))
   open_list(tab)

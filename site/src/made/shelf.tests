@@ -11,11 +11,11 @@ fn read_between(saved: Str) -> List<Text>? {
   entries.map(it => it.design.name)
 }
 
-test "any JSON that isn't an entry is ignored by itself" (sample: json.Sample) {
+test "any JSON in the saved list that isn't an entry is ignored by itself" (sample: json.Sample) {
   expect read_between(sample.tree().json()) == ["First", "Last"]
 }
 
-test "so is an entry that's damaged, outside the limits or a repeat" {
+test "a saved entry that's damaged, outside the limits or a repeat is ignored by itself" {
   sound = json.encode(entry("Middle", with_cloud_of(7)))
   expect read_between(sound) == ["First", "Middle", "Last"]
   (part, damage) = each(
@@ -36,7 +36,9 @@ test "half of a surrogate pair in a name is read as a replacement character" {
   expect read_between(saved) == ["First", "\u{fffd}", "Last"]
 }
 
-test "text that isn't a list can't be read" { expect read_shelf(each("", "7", "\{}", "[")) is none }
+test "saved text that isn't a list can't be read as entries" {
+  expect read_shelf(each("", "7", "\{}", "[")) is none
+}
 
 type Drops = Int where 5 <= it <= 9
 type Change = open(Drops, name: Bool) | remove(Drops)
@@ -53,7 +55,7 @@ fn after(entries: [Entry], changes: [Change]) -> List<Entry> {
   changed
 }
 
-test "hearing another tab's change is like making it here, after this tab's own" (
+test "joining another tab's change to the list is like making it here, after this tab's own" (
   earlier: List<Change>,
   own: List<Change>,
   change: Change,

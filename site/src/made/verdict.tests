@@ -4,7 +4,7 @@ import ./helpers {
   first_drop, grid_of, hayless, par_four, par_three, too_big, unwinnable, with_cloud_of,
 }
 
-test "the verdict is the first that applies" {
+test "a sky's verdict is the first that applies" {
   (rows, verdict) = each(
     (". . . / . . . / _ H _", Verdict.needs_garden),
     (". 9 . / . . . / _ H _", Verdict.needs_garden),

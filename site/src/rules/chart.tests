@@ -1,6 +1,6 @@
 import ./helpers { sky_of }
 
-test "each mark is read into its place" {
+test "each mark in a chart is read into its place" {
   sky = read_sky("4 ~ o\n. * 1\nH _ 2") else panic("the chart wasn't read")
   expect sky.columns == [
     Column { air: [:cloud(4), :dry], plot: :hay },

@@ -11,7 +11,7 @@ test "a hint starts the shortest win from where the player is" {
   expect hint_for(game, [right(1)]) == :slide(right(0), 2)
 }
 
-test "with no win left, it says how far back the last chance was" {
+test "with no win left, a hint says how far back the last chance was" {
   expect hint_for(start(), [left(0), left(0)]) == :go_back(1)
   expect hint_for(start(), [left(0), left(0), left(0)]) == :go_back(2)
 }
@@ -23,7 +23,7 @@ test "there's no hint for a level that could never be won" {
   expect hint_for(hopeless, []) is none and hint_for(hopeless, [left(0)]) is none
 }
 
-test "after wet hay, it goes back to where the hay can be kept dry" {
+test "after wet hay, a hint goes back to where the hay can be kept dry" {
   game = Game(sky_of(". 3 . / 1 _ H"))
   expect hint_for(game, [right(0)]) == :go_back(1)
   expect hint_for(game, []) == :slide(left(0), 1)

@@ -73,7 +73,7 @@ test "text that isn't a list of scores can't be read" {
     is none
 }
 
-test "a whole number is taken on trust, however it's written" {
+test "a saved score that's a whole number is taken on trust, however it's written" {
   (written, moves) = each(
     ("0", 0),
     ("-4", -4),

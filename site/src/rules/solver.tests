@@ -3,7 +3,7 @@ import ./cell { Cell }
 import ./column { Column, Plot }
 import ./helpers { left, right, sky_of }
 
-test "it finds the one way to win in three" {
+test "the solver finds the one way to win in three" {
   game = Game(sky_of(". . 4 . . / . ~ . . . / . . . . . / _ _ _ 1 _"))
   expect shortest_route(game) == [right(1), right(0), right(2)]
 }
@@ -17,7 +17,7 @@ test "a game that's won needs no moves, and one that's lost or hopeless has none
   expect shortest_route(Game(sky_of("1 . / . . / 1 _"))) is none
 }
 
-test "it counts on the drop that cold air already holds" {
+test "the solver counts on the drop that cold air already holds" {
   route = shortest_route(Game(sky_of("1 . . / . * . / 1 _ 1"))) else panic("no route")
   expect route.size == 3
 }
@@ -41,7 +41,7 @@ fn fewest_moves(game: Game) -> Int? {
 const cells: List<Cell> = [:dry, :dry, :damp, :cold(0), :cold(1), :cloud(1), :cloud(3)]
 const plots: List<Plot> = [:sand, :hay, :garden(1), :garden(2)]
 
-test "its route wins, and is as short as the slow model's" {
+test "the solver's route wins, and is as short as the slow model's" {
   var rng = random.new(each(0..150))
   columns = List.filled_by(3, _ => Column {
     air: List.filled_by(3, _ => cells[rng.below(cells.size)]),
@@ -58,7 +58,7 @@ test "its route wins, and is as short as the slow model's" {
   }
 }
 
-test "the route leaves out the moves that have been made" {
+test "the solver's route leaves out the moves that have been made" {
   var game = Game(sky_of(". . 4 . . / . ~ . . . / . . . . . / _ _ _ 1 _"))
   _ = game.play(right(1))
   expect shortest_route(game) == [right(0), right(2)]
@@ -66,7 +66,7 @@ test "the route leaves out the moves that have been made" {
 
 // In the first sky, two routes meet with different drops left in a cloud. In the second, they meet
 // with different drops in cold air.
-test "it tells apart skies that differ only in the drops that a cell holds" {
+test "the solver tells apart skies that differ only in the drops that a cell holds" {
   (chart, fewest) = each((". 5 / . . / 2 4 / 2 3", 2), (". . . 5 / ~ ~ o . / o * 3 . / 2 2 3 _", 4))
   var game = Game(sky_of(chart))
   route = shortest_route(game) else panic("no route")

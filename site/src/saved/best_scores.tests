@@ -4,7 +4,7 @@ import ../helpers { choose, earned, open_game, slide, stars_of }
 
 with test_tabs
 
-test "the best win is the one that counts" {
+test "a sky keeps the stars of its best win" {
   set_time_limit(2m)
   tab = open_game()
   expect earned(tab) == "You have 0 of 54 stars."

@@ -82,7 +82,7 @@ test "a sky that couldn't be listed is saved with the next, in its place beside 
   expect listed(tab) == ["Three, 0 stars", "Two, 0 stars", "One, 0 stars"]
 }
 
-test "saving it doesn't bring back a sky that another tab has removed" {
+test "saving a list that had to wait doesn't bring back a sky that another tab has removed" {
   tab = open_game(address: link_to("One", par_four))
   tab.set_storage_full(true)
   tab.visit(link_to("Two", par_three))
@@ -93,7 +93,7 @@ test "saving it doesn't bring back a sky that another tab has removed" {
   expect listed(tab) == ["Three, 0 stars", "Two, 0 stars"]
 }
 
-test "nor one that was opened here too, nor an earlier name" {
+test "another tab's removal or new name overrules what this tab couldn't save of the same sky" {
   set_time_limit(2m)
   tab = open_game(address: link_to("One", par_four))
   tab.visit(link_to("Three", hayless))
