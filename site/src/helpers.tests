@@ -96,6 +96,12 @@ pub fn listed(tab: BrowserTab) -> List<Text> {
   names
 }
 
+// Copies one of "Your skies" into the maker.
+pub fn edit_entry(tab: BrowserTab, name: Str) {
+  open_list(tab)
+  tab.click(in_row(name, "Edit"))
+}
+
 // The question's own button.
 pub fn confirm_removal() -> Text { css(".confirm button", text: "Remove") }
 

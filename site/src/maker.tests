@@ -1,7 +1,7 @@
 import test_tabs { BrowserTab, css, role, wait }
 import ./helpers {
-  choose, draw, drawn, earned, game, list_button, moves, open_game, open_maker, press_all, slide,
-  verdict, water,
+  choose, draw, drawn, earned, edit_entry, game, link_to, list_button, moves, open_game, open_maker,
+  press_all, slide, verdict, water,
 }
 import ./made/helpers as made { par_four }
 
@@ -43,6 +43,19 @@ test "the open sky's start can be copied and resized, and its game is left alone
   expect game(tab) == ["Petrichor", "2"]
   tab.reload()
   expect game(tab) == ["Petrichor", "2"]
+}
+
+test "a sky can be cut down to three columns and two layers, and no further" {
+  tab = open_game(address: link_to("One", par_four))
+  edit_entry(tab, "One")
+  for _ in 0..2 {
+    tab.click("Take a column away")
+    expect verdict(tab) == "Par 4."
+  }
+
+  tab.click("Take a layer away")
+  expect drawn(tab) == ". . 5 / . . . / _ H 1" and verdict(tab) == "Par 3."
+  expect tab.is_disabled("Take a column away") and tab.is_disabled("Take a layer away")
 }
 
 test "Undo takes back a copy with its name, and leaves a name that was typed after a piece" {

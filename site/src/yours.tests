@@ -1,7 +1,7 @@
 import test_tabs { BoundingBox, css, in_row, role, wait }
 import ./helpers {
-  choose, confirm_removal, draw, drawn, earned, game, link_to, listed, open_game, open_list,
-  open_maker, play_as, remove, remove_by, slide, stars_of, verdict, water,
+  card_stars, choose, confirm_removal, draw, drawn, earned, game, link_to, listed, open_game,
+  open_list, open_maker, play_as, remove, remove_by, slide, stars_of, verdict, water,
 }
 import ./made/helpers as made { par_four, par_three, with_cloud_of }
 
@@ -48,6 +48,19 @@ test "a sky has one entry under its latest name, and removing that keeps its sco
   draw(tab, par_four)
   tab.click("Play")
   expect listed(tab) == ["Two, 2 stars"] and game(tab) == ["Two", "1"]
+}
+
+test "winning a sky that's been removed earns its stars, and doesn't list it again" {
+  set_time_limit(2m)
+  tab = open_game(address: link_to("Two", par_three))
+  slide(tab, "1L")
+  remove(tab, "Two")
+  slide(tab, "1R 2R")
+  expect card_stars(tab) == 3 and listed(tab) == []
+  tab.reload()
+  expect game(tab) == ["First Drop", "0"] and listed(tab) == []
+  tab.visit(link_to("Two", par_three))
+  expect game(tab) == ["Two", "0"] and listed(tab) == ["Two, 3 stars"]
 }
 
 test "a made sky's hinted win earns two stars, and typing H for hay is no hint" {

@@ -3,13 +3,15 @@
 import random { Rng }
 import test_tabs { BrowserTab, css, wait }
 import ../helpers {
-  choose, draw, earned, game, is_hinted, link_to, listed, moves, open_game, open_list, open_maker,
-  play_as, remove, slide,
+  card_stars, choose, draw, earned, game, is_hinted, link_to, listed, moves, open_game, open_list,
+  open_maker, play_as, remove, slide,
 }
 import ../levels/campaign
 import ../made/helpers as made { hayless, par_four, par_three, with_cloud_of }
 
 with test_tabs
+
+const notice = "Your changes couldn't be saved on this device."
 
 test "with storage full, play goes on, and only a win brings a notice" {
   tab = open_game()
@@ -50,6 +52,48 @@ test "with storage full, making, playing and sharing go on" {
   play_as(tab, "One")
   tab.visit(link_to("Two", with_cloud_of(6)))
   expect listed(tab) == ["Two, 0 stars", "One, 0 stars"] and not tab.screen().contains("saved")
+}
+
+test "with storage full, the sound switch works until a reload, and brings a notice" {
+  tab = open_game()
+  tab.set_storage_full(true)
+  tab.click("Turn sound off")
+  expect tab.is_visible(notice) and tab.is_visible("Turn sound on")
+  tab.reload()
+  expect tab.is_visible("Turn sound off")
+}
+
+test "a hint that couldn't be saved is saved with its game's next move, and still costs a star" {
+  set_time_limit(2m)
+  tab = open_game()
+  choose(tab, "Virga")
+  slide(tab, "1R")
+  tab.set_storage_full(true)
+  tab.click("Hint")
+  tab.set_storage_full(false)
+  slide(tab, "1R")
+  tab.reload()
+  expect game(tab) == ["Virga", "2"] and is_hinted(tab)
+  slide(tab, "2R")
+  expect earned(tab) == "You have 2 of 54 stars."
+}
+
+test "a win that couldn't be saved outlasts worse ones, which bring no second notice" {
+  set_time_limit(2m)
+  tab = open_game()
+  tab.set_storage_full(true)
+  slide(tab, "3R")
+  expect tab.is_visible(notice)
+  tab.click("Dismiss")
+  tab.click("Restart")
+  slide(tab, "1L 1R 2R")
+  expect not tab.is_visible(notice) and earned(tab) == "You have 3 of 54 stars."
+  tab.set_storage_full(false)
+  tab.click("Restart")
+  slide(tab, "2L 3R")
+  expect card_stars(tab) == 2
+  tab.reload()
+  expect earned(tab) == "You have 3 of 54 stars."
 }
 
 test "a win that couldn't be saved is saved with the next, beside another tab's" {

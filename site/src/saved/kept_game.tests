@@ -1,7 +1,8 @@
 // The game that comes back after a reload, or on a later visit.
 import test_tabs { css, role, wait }
 import ../helpers {
-  choose, earned, game, is_hinted, link_to, moves, open_game, open_list, slide, stars_of, water,
+  choose, earned, edit_entry, game, is_hinted, link_to, moves, open_game, play_as, slide, stars_of,
+  water,
 }
 import ../made/helpers as made { par_four }
 
@@ -88,10 +89,8 @@ test "a made sky's game stays hinted by a link and under a new name, until it's 
   tab.click("Hint")
   tab.visit(link_to("Two", par_four))
   expect game(tab) == ["Two", "1"] and is_hinted(tab)
-  open_list(tab)
-  tab.click("Edit")
-  tab.type("Name", "Three")
-  tab.click("Play")
+  edit_entry(tab, "Two")
+  play_as(tab, "Three")
   expect game(tab) == ["Three", "1"] and is_hinted(tab)
   slide(tab, "1R 2R 2L")
   tab.visit(link_to("Two", par_four))

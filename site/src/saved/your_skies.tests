@@ -1,7 +1,7 @@
 // What the browser keeps of "Your skies".
 import test_tabs { css, role }
-import ../helpers { game, link_to, listed, open_game, open_list, water }
-import ../made/helpers as made { par_four, with_cloud_of }
+import ../helpers { earned, game, link_to, listed, open_game, open_list, slide, water }
+import ../made/helpers as made { par_four, par_three, with_cloud_of }
 
 with test_tabs
 
@@ -28,4 +28,17 @@ test "an entry that's been tampered with is played by its true par, or not at al
   tab.store(:local, "skies", saved.replace("..5", "..6").replace(":4", ":9"))
   tab.click("One, 0 stars")
   expect tab.texts(css("#par")) == ["4"] and water(tab).starts_with("6 in clouds")
+}
+
+test "a saved list that can't be read costs no stars, and is set aside when a sky is next opened" {
+  set_time_limit(2m)
+  tab = open_game()
+  slide(tab, "3R")
+  tab.store(:local, "skies", "[")
+  tab.reload()
+  expect listed(tab) == [] and earned(tab) == "You have 3 of 54 stars."
+  tab.visit(link_to("Two", par_three))
+  tab.reload()
+  expect listed(tab) == ["Two, 0 stars"] and earned(tab) == "You have 3 of 54 stars."
+  expect tab.stored(:local, "skies.unread") == "["
 }
