@@ -11,8 +11,11 @@ import ./menu { Menu }
 import ./play
 import ./rules/scores { Scores }
 import ./rules/session { Session }
-import ./saved
+import ./saved/best_scores
+import ./saved/kept_game
+import ./saved/your_skies
 import ./scenery { Scenery }
+import ./sound
 import ./words { describe_hint }
 import ./yours
 
@@ -26,19 +29,19 @@ const config = site.Config {
 // Whatever handlers are added, only `play.slide` makes a move or saves a score. `record_win` has it
 // prove that the game was won.
 claim never uses Session.play except [play.slide]
-claim never uses saved.record_win except [play.slide]
-claim never uses Scores.record except [saved.record_win]
+claim never uses best_scores.record_win except [play.slide]
+claim never uses Scores.record except [best_scores.record_win]
 
 // Nothing removes a sky but the function that asks first.
-claim never uses saved.forget_sky except [yours.ask_to_remove]
+claim never uses your_skies.remove except [yours.ask_to_remove]
 
 claim never uses Storage.set except [
-  saved.record_win,
-  saved.keep_game,
-  saved.keep_hinted_game,
-  saved.list_sky,
-  saved.forget_sky,
-  saved.toggle_sound,
+  best_scores.record_win,
+  kept_game.keep,
+  kept_game.erase,
+  your_skies.add,
+  your_skies.remove,
+  sound.toggle,
   draft.keep,
 ]
 

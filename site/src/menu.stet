@@ -6,7 +6,7 @@ import ./levels/campaign
 import ./maker { Maker }
 import ./picker { Picker }
 import ./play
-import ./saved
+import ./sound
 
 pub type Sheet = skies | help | maker
 
@@ -17,7 +17,7 @@ pub fn show(chosen: Sheet) { @sheet = chosen }
 pub fn close() { @sheet = none }
 
 pub view Menu() {
-  live sound_label = if saved.is_muted { "Turn sound on" } else { "Turn sound off" }
+  live sound_label = if sound.is_muted { "Turn sound on" } else { "Turn sound off" }
 
   <header>
     <h1>"Rain That Never Lands"</h1>
@@ -35,9 +35,9 @@ pub view Menu() {
       class="ghost icon"
       aria-label={@sound_label}
       data-tip={@sound_label}
-      on.click={saved.toggle_sound()}
+      on.click={sound.toggle()}
     >
-      <Icon name={if saved.is_muted { icons.volume_x } else { icons.volume_2 }}/>
+      <Icon name={if sound.is_muted { icons.volume_x } else { icons.volume_2 }}/>
     </button>
     <button
       class="ghost icon"

@@ -6,13 +6,13 @@ import ./levels/daily { daily_level }
 import ./modal { Modal }
 import ./play
 import ./rules/level { Hour, Level }
-import ./saved
+import ./saved/best_scores
 import ./stars { Stars }
 import ./yours { YourSkies }
 
 pub view Picker(on.close, on.make) {
   var daily = locale.local_date(Clock.now()).map(today => daily_level(today))
-  live earned = campaign.levels.sum(level => saved.scores.stars(level))
+  live earned = campaign.levels.sum(level => best_scores.value.stars(level))
 
   <Modal title="Choose a sky" on.close={on.close()}>
     <p class="lead">
@@ -38,7 +38,7 @@ pub view Picker(on.close, on.make) {
 }
 
 view Tile(level: Level, mark: Str, on.choose) {
-  live stars = saved.scores.stars(level)
+  live stars = best_scores.value.stars(level)
   live is_current = level == play.level
 
   <button

@@ -8,7 +8,9 @@ import ./rules/game { Outcome }
 import ./rules/level { Level }
 import ./rules/session { Session }
 import ./rules/sky { Move }
-import ./saved
+import ./saved/best_scores
+import ./saved/kept_game
+import ./saved/your_skies
 import ./sound
 import ./tune { tune_for }
 import ./turn { Turn, duration_of }
@@ -17,7 +19,7 @@ import ./turn { Turn, duration_of }
 pub data Glide { layer: Size, from: F64, began: MonotonicTime }
 
 // The kept game is read only here and for a link, so that another tab's moves never reach this one.
-var session = visit.opening(saved.kept_game, saved.scores)
+var session = visit.opening(kept_game.value, best_scores.value)
 pub live level = @session.level
 pub live game = @session.game
 pub live hint = @session.hint
@@ -49,8 +51,8 @@ live is_dragging = @grip?.holder is some(:pointer(_))
 pub fn slide(move: Move, shift: F64 = 0.0) {
   before = @game
   showers = @session.play(move) else return
-  if @game.outcome() == :watered { saved.record_win(@session) }
-  saved.keep_game(@session)
+  if @game.outcome() == :watered { best_scores.record_win(@session) }
+  kept_game.keep(@session)
   cut_short()
   ease_in(move.layer, shift - F64(move.direction.step))
   play_out(Turn { slid: before.sky.slid(move), showers })
@@ -58,7 +60,7 @@ pub fn slide(move: Move, shift: F64 = 0.0) {
 
 pub fn take_back() {
   move = @session.undo() else return
-  saved.keep_game(@session)
+  kept_game.keep(@session)
   cut_short()
   ease_in(move.layer, F64(move.direction.step))
 }
@@ -66,7 +68,7 @@ pub fn take_back() {
 pub fn start_over() {
   is_a_change = @can_restart
   @session.restart()
-  if is_a_change { saved.keep_game(@session) }
+  if is_a_change { kept_game.keep(@session) }
   cut_short()
 }
 
@@ -79,15 +81,15 @@ pub fn open(next: Level) {
 // Returns false, and changes nothing, if it can't be played.
 pub fn open_made(design: Design) -> Bool {
   switch_to(design.level() else return false)
-  saved.list_sky(@level)
+  your_skies.add(@level)
   true
 }
 
 // The same for a sky that came by a link, which goes by the kept game as a visit does.
 pub fn open_linked(design: Design) -> Bool {
-  begin(visit.carrying_on(saved.kept_game, design.level() else return false))
-  saved.keep_game(@session)
-  saved.list_sky(@level)
+  begin(visit.carrying_on(kept_game.value, design.level() else return false))
+  kept_game.keep(@session)
+  your_skies.add(@level)
   true
 }
 
@@ -96,7 +98,7 @@ fn switch_to(next: Level) {
   proved require not next.is_made or next.has_true_par()
 
   if next != @level or @is_over { begin(visit.carrying_on(KeptGame.of(@session), next)) }
-  saved.keep_game(@session)
+  kept_game.keep(@session)
 }
 
 fn begin(next: Session) {
@@ -117,7 +119,11 @@ pub fn choose_layer(step: Int) {
 pub fn ask_for_hint() {
   was_hinted = @is_hinted
   @session.ask_for_hint()
-  if @is_hinted and not was_hinted { saved.keep_hinted_game(@session) }
+  if @is_hinted and not was_hinted {
+    // The earlier copy goes first, so that it can't come back without its hint if storage is full.
+    kept_game.erase()
+    kept_game.keep(@session)
+  }
 }
 
 pub fn grab(layer: Size, pointer: Int, x: F64) {

@@ -1,8 +1,13 @@
-// Plays the notes of a move.
+// Plays the notes of a move, unless the sound has been turned off.
 import browser
-import ./saved
+import storage
 import ./tune { Note }
 import ./turn { duration_of }
+
+live muting = storage.slot("muted", false)
+pub live is_muted = @muting.value
+
+pub fn toggle() { @muting.set(not @is_muted) }
 
 // A browser allows sound only after a click or a key press, so this is made for the first move.
 var audio: AudioContext? = none
@@ -11,13 +16,13 @@ var audio: AudioContext? = none
 pub action perform(notes: List<Note>) {
   restart if running
 
-  if saved.is_muted or not window.supports("AudioContext") { return }
+  if @is_muted or not window.supports("AudioContext") { return }
   if @audio is none { @audio = AudioContext() }
   var now = 0.0
   for note in notes {
     await sleep(duration_of(note.at - now))
     now = note.at
-    if not saved.is_muted and @audio is some(context) { strike(context, note) }
+    if not @is_muted and @audio is some(context) { strike(context, note) }
   }
 }
 

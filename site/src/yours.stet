@@ -4,18 +4,19 @@ import ./draft
 import ./made/design { Design }
 import ./made/shelf { Entry }
 import ./play
-import ./saved
+import ./saved/best_scores
+import ./saved/your_skies
 import ./share { CopyLink }
 import ./stars { Stars }
 
 pub view YourSkies(on.choose, on.edit) {
   // The list takes the focus when a row that had it is removed.
   <ul id="yours" tabindex="-1" aria-label="Your skies">
-    for entry in saved.shelf key entry.design.chart {
+    for entry in your_skies.value key entry.design.chart {
       <Row entry={entry} on.choose={on.choose()} on.edit={on.edit()}/>
     }
   </ul>
-  if saved.shelf.is_empty() { <p>"The skies that you make, or are sent, will be here."</p> }
+  if your_skies.value.is_empty() { <p>"The skies that you make, or are sent, will be here."</p> }
 }
 
 view Row(entry: Entry, on.choose, on.edit) {
@@ -24,7 +25,7 @@ view Row(entry: Entry, on.choose, on.edit) {
   // This happens only if what's saved has been tampered with.
   var is_refused = false
   live name = entry.design.name
-  live stars = entry.stars(saved.scores)
+  live stars = entry.stars(best_scores.value)
   live is_current = play.level.is_made and play.level.chart == entry.design.chart
 
   // Unlike a handler, a task ends with its view. So the question goes if the list or the row does.
@@ -63,6 +64,6 @@ view Row(entry: Entry, on.choose, on.edit) {
 pub fn ask_to_remove(design: Design) {
   question = "Remove \"{design.name}\"?"
   if await dialog.confirm(question, accept: "Remove", decline: "Keep", is_destructive: true) {
-    saved.forget_sky(design.chart)
+    your_skies.remove(design.chart)
   }
 }

@@ -18,19 +18,18 @@ pub fn Entry.stars(self, scores: Scores) -> Int {
 }
 
 // Puts a sky first, under its present name, in place of any entry that it had.
-pub fn shelve(edit entries: List<Entry>, level: Level) {
-  claim entries
+pub fn after_adding(entries: [Entry], level: Level) -> List<Entry> {
+  claim result
     == [Entry { design: Design { name: level.title, chart: level.chart }, par: level.par }]
-      + (old entries).filter(other => other.design.chart != level.chart)
+      + entries.filter(other => other.design.chart != level.chart)
 
-  unshelve(edit entries, level.chart)
-  entries.insert(0, Entry { design: Design.of(level), par: level.par })
+  [Entry { design: Design.of(level), par: level.par }] + after_removing(entries, level.chart)
 }
 
-pub fn unshelve(edit entries: List<Entry>, chart: Str) {
-  claim entries == (old entries).filter(other => other.design.chart != chart)
+pub fn after_removing(entries: [Entry], chart: Str) -> List<Entry> {
+  claim result == entries.filter(other => other.design.chart != chart)
 
-  entries.retain(entry => entry.design.chart != chart)
+  entries.filter(entry => entry.design.chart != chart)
 }
 
 // Joins two tabs' changes to the list `base`. The other tab's are the later, so the skies that it

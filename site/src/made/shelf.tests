@@ -48,7 +48,7 @@ fn after(entries: [Entry], changes: [Change]) -> List<Entry> {
   for change in changes {
     (:open(drops, _) | :remove(drops)) = change
     sky = entry(if change is :open(_, true) { "A" } else { "B" }, with_cloud_of(drops))
-    unshelve(edit changed, sky.design.chart)
+    changed = after_removing(changed, sky.design.chart)
     if change is :open(..) { changed.insert(0, sky) }
   }
 
