@@ -13,11 +13,11 @@ import ./rules/scores { Scores }
 import ./rules/session { Session }
 import ./saved/best_scores
 import ./saved/kept_game
-import ./saved/your_skies
+import ./saved/your_skies as saved_skies
 import ./scenery { Scenery }
 import ./sound
 import ./words { describe_hint }
-import ./yours
+import ./your_skies
 
 const config = site.Config {
   // In JavaScript, the largest made sky would leave a slow device too little of its two seconds.
@@ -33,14 +33,14 @@ claim never uses best_scores.record_win except [play.slide]
 claim never uses Scores.record except [best_scores.record_win]
 
 // Nothing removes a sky but the function that asks first.
-claim never uses your_skies.remove except [yours.ask_to_remove]
+claim never uses saved_skies.remove except [your_skies.ask_to_remove]
 
 claim never uses Storage.set except [
   best_scores.record_win,
   kept_game.keep,
   kept_game.erase,
-  your_skies.add,
-  your_skies.remove,
+  saved_skies.add,
+  saved_skies.remove,
   sound.toggle,
   draft.keep,
 ]

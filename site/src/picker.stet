@@ -8,7 +8,7 @@ import ./play
 import ./rules/level { Hour, Level }
 import ./saved/best_scores
 import ./stars { Stars }
-import ./yours { YourSkies }
+import ./your_skies { YourSkies }
 
 pub view Picker(on.close, on.make) {
   var daily = locale.local_date(Clock.now()).map(today => daily_level(today))

@@ -3,7 +3,7 @@ import random { Rng }
 import test_tabs { BrowserTab, css }
 import ./helpers { choose, ground, hold, is_hinted, link_to, open_game, open_list, remove_by }
 import ./made/helpers as made { first_drop, made_level, par_four }
-import ./made/shelf { Entry }
+import ./made/entries { Entry }
 import ./rules/game { Game }
 import ./rules/scores { Scores }
 import ./rules/sky { Direction }
@@ -57,7 +57,7 @@ data Model {
   behind: History = History.of(0),
   kept: History? = none,
   best: Map<Text, Int> = Map(),
-  yours: List<Level> = [],
+  your_skies: List<Level> = [],
 }
 
 // An unfinished game in the same sky carries on, under the new name.
@@ -68,7 +68,7 @@ fn Model.open_made(edit self, level: Level, earlier: History?) {
   }
 
   @kept = @front
-  @yours = [level] + @yours.filter(other => other.chart != level.chart)
+  @your_skies = [level] + @your_skies.filter(other => other.chart != level.chart)
 }
 
 fn Model.follow(edit self, step: Step) {
@@ -103,8 +103,8 @@ fn Model.follow(edit self, step: Step) {
     }
     :follow_link(index) =>
       @open_made(made_level(made_skies[index].0, made_skies[index].1), copy @kept)
-    :choose_oldest_made => if @yours.last() is some(level) { @open_made(copy level, before) }
-    :remove_latest_made => if not @yours.is_empty() { _ = @yours.remove(0) }
+    :choose_oldest_made => if @your_skies.last() is some(level) { @open_made(copy level, before) }
+    :remove_latest_made => if not @your_skies.is_empty() { _ = @your_skies.remove(0) }
     :grab(_) | :peek(_) | :toggle_sound => {}
   }
 
@@ -181,7 +181,7 @@ fn play_through(steps: [Step]) -> Map<Text, Int> {
     }
 
     expect saved_best(tab) == model.best
-    expect saved_skies(tab) == model.yours.map(level => (level.title, level.chart))
+    expect saved_skies(tab) == model.your_skies.map(level => (level.title, level.chart))
   }
 
   model.best

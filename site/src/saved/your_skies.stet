@@ -1,15 +1,16 @@
 // The entries of "Your skies", which all tabs add to and remove from.
 import storage
-import ../made/shelf { Entry, after_adding, after_removing, merge_shelves, read_shelf }
+import ../made/entries { Entry, after_adding, after_removing, merge_entries, read_entries }
 import ../rules/level { Level }
 
 const key = "skies"
 
 // There are two slots for the same reason as in best_scores.stet. This list is saved whenever a sky
 // is opened, so a notice that storage is full would never go away.
-live reader = storage.slot(key, List<Entry>(), from_text: read_shelf, on.outside_change: catch_up())
+live reader =
+  storage.slot(key, List<Entry>(), from_text: read_entries, on.outside_change: catch_up())
 
-live writer = storage.slot(key, List<Entry>(), from_text: read_shelf, shows_notice: false)
+live writer = storage.slot(key, List<Entry>(), from_text: read_entries, shows_notice: false)
 
 // Unlike a score, an entry can go. To tell which tab added or removed one, this tab's `entries`
 // wait with the stored list that they were made from.
@@ -41,5 +42,5 @@ fn save(take entries: List<Entry>) -> Bool {
 fn catch_up() {
   waiting = @unsaved else return
   stored = @reader.value
-  @unsaved = Unsaved { entries: merge_shelves(waiting.base, waiting.entries, stored), base: stored }
+  @unsaved = Unsaved { entries: merge_entries(waiting.base, waiting.entries, stored), base: stored }
 }

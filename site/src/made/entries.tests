@@ -7,7 +7,7 @@ fn entry(name: Str, rows: Str) -> Entry {
 
 fn read_between(saved: Str) -> List<Text>? {
   (first, last) = (entry("First", par_four), entry("Last", with_cloud_of(6)))
-  entries = try read_shelf("[{json.encode(first)},{saved},{json.encode(last)}]")
+  entries = try read_entries("[{json.encode(first)},{saved},{json.encode(last)}]")
   entries.map(it => it.design.name)
 }
 
@@ -37,7 +37,7 @@ test "half of a surrogate pair in a name is read as a replacement character" {
 }
 
 test "saved text that isn't a list can't be read as entries" {
-  expect read_shelf(each("", "7", "\{}", "[")) is none
+  expect read_entries(each("", "7", "\{}", "[")) is none
 }
 
 type Drops = Int where 5 <= it <= 9
@@ -63,5 +63,5 @@ test "joining another tab's change to the list is like making it here, after thi
   base = after([], earlier)
   (ours, theirs) = (after(base, own), after(base, [change]))
   expected = if theirs == base { ours } else { after(ours, [change]) }
-  expect merge_shelves(base, ours, theirs) == expected
+  expect merge_entries(base, ours, theirs) == expected
 }

@@ -1,8 +1,8 @@
-// The made skies in the list of skies.
+// "Your skies", at the end of the list of skies.
 import widgets/dialog
 import ./draft
 import ./made/design { Design }
-import ./made/shelf { Entry }
+import ./made/entries { Entry }
 import ./play
 import ./saved/best_scores
 import ./saved/your_skies

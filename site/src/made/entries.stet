@@ -1,4 +1,4 @@
-// The made skies that a player has opened, with the latest first.
+// The entries of "Your skies": each made sky that a player has opened, with the latest first.
 import json { Json, RawJson }
 import ../rules/level { Level, made_id, stars_at_par }
 import ../rules/scores { Scores }
@@ -34,7 +34,7 @@ pub fn after_removing(entries: [Entry], chart: Str) -> List<Entry> {
 
 // Joins two tabs' changes to the list `base`. The other tab's are the later, so the skies that it
 // opened come first, and those that it removed stay removed.
-pub fn merge_shelves(base: [Entry], ours: [Entry], theirs: [Entry]) -> List<Entry> {
+pub fn merge_entries(base: [Entry], ours: [Entry], theirs: [Entry]) -> List<Entry> {
   // Nothing that they saved or removed is undone.
   claim every entry in theirs { base.has(entry) or result.has(entry) }
   claim every entry in result {
@@ -77,7 +77,7 @@ fn opened_since(base: [Entry], entries: [Entry]) -> List<Entry> {
 
 // Returns none if the text isn't a list. An entry that can't be read is left out, and so is a
 // second one for the same sky.
-pub fn read_shelf(text: Str) -> List<Entry>? {
+pub fn read_entries(text: Str) -> List<Entry>? {
   var entries = List<Entry>(), charts = Set<Text>()
   for saved in try json.try_decode<List<RawJson>>(text) {
     entry = json.try_decode<Entry>(saved.text()) else continue
