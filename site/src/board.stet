@@ -1,5 +1,6 @@
 // The controls that lie over the painted sky. They also describe it, for those who can't see it.
 import icons { Icon }
+import ./hand
 import ./play
 import ./rules/sky { Direction, Move }
 import ./words { describe_ground, describe_layer }
@@ -17,7 +18,7 @@ pub view Board() {
       }
     </div>
     <p id="chosen" class="sr-only" role="status">
-      if play.chosen_layer is some(layer) { {describe_layer(@sky, layer)} }
+      if hand.chosen_layer is some(layer) { {describe_layer(@sky, layer)} }
     </p>
     <p id="ground" class="sr-only">{describe_ground(@sky)}</p>
   </div>
@@ -28,17 +29,17 @@ view Track(layer: Size) {
   <div
     class="track"
     class.free={not play.is_over}
-    class.chosen={play.chosen_layer == layer}
-    class.held={play.grip?.layer == layer}
-    on.pointerdown={if event.button == 0 { play.grab(layer, event.id, event.client_x) }}
-    on.pointermove={play.pull(
+    class.chosen={hand.chosen_layer == layer}
+    class.held={hand.grip?.layer == layer}
+    on.pointerdown={if event.button == 0 { hand.grab(layer, event.id, event.client_x) }}
+    on.pointermove={hand.pull(
       event.id,
       event.client_x,
       event.width / F64(play.game.sky.columns.size),
     )}
-    on.pointerup={play.let_go(event.id)}
-    on.pointercancel={play.put_back_if_held_by(:pointer(event.id))}
-    on.contextmenu={play.put_back()}
+    on.pointerup={hand.let_go(event.id)}
+    on.pointercancel={hand.put_back_if_held_by(:pointer(event.id))}
+    on.contextmenu={hand.put_back()}
   ></div>
 }
 

@@ -1,6 +1,7 @@
 // The keyboard. The arrow keys choose a layer and slide it.
 import unicode
 import widgets/shortcuts { Command, Listener }
+import ./hand
 import ./play
 import ./rules/sky { Direction, Move }
 
@@ -54,26 +55,26 @@ fn is_non_latin_letter(typed: Char) -> Bool {
 pub fn press(event: KeyEvent) {
   order = order_for(edit @listener, event) else return
   match order {
-    :up => play.choose_layer(-1)
-    :down => play.choose_layer(1)
+    :up => hand.choose_layer(-1)
+    :down => hand.choose_layer(1)
     // A held key would spend every cloud before the player saw what had happened.
     :slide(direction) => if not event.repeat { with_chosen(direction, move => play.slide(move)) }
     // And it would bring back a forecast that had been ended.
-    :peek(direction) => if not event.repeat { with_chosen(direction, move => play.peek(move)) }
+    :peek(direction) => if not event.repeat { with_chosen(direction, move => hand.peek(move)) }
     :undo => play.take_back()
     :restart => play.start_over()
     :hint => play.ask_for_hint()
-    :put_back => play.put_back()
+    :put_back => hand.put_back()
   }
 }
 
 pub fn release(event: KeyEvent) {
-  if event.key == "ArrowLeft" { play.put_back_if_held_by(:arrow_key(:left)) }
-  if event.key == "ArrowRight" { play.put_back_if_held_by(:arrow_key(:right)) }
+  if event.key == "ArrowLeft" { hand.put_back_if_held_by(:arrow_key(:left)) }
+  if event.key == "ArrowRight" { hand.put_back_if_held_by(:arrow_key(:right)) }
 }
 
 // The first key only shows which layer is chosen, so that no move is made blind.
 fn with_chosen(direction: Direction, act: fn(Move)) {
-  layer = play.chosen_layer else return play.choose_layer(0)
+  layer = hand.chosen_layer else return hand.choose_layer(0)
   act(Move { layer, direction })
 }

@@ -1,6 +1,8 @@
 // The canvas, which lies behind the whole page and is painted afresh whenever its picture changes.
 import browser
 import page
+import ./animation
+import ./hand
 import ./paint/layout { Layout }
 import ./paint/picture { Scene, paint }
 import ./paint/pen { ease_out }
@@ -38,13 +40,13 @@ fn keep_painting(canvas: HTMLCanvasElement) {
 // A time is left at 0 where it would change nothing, so that a still picture's scenes are equal.
 fn current_scene(milliseconds: F64) -> Scene {
   is_still = Window.matches_media("(prefers-reduced-motion: reduce)")
-  turn_time = seconds_since(play.turn_began)
+  turn_time = seconds_since(animation.turn_began)
   Scene {
     hour: play.level.hour,
     sky: play.game.sky,
-    turn: play.turn,
-    turn_time: if play.turn is none { 0.0 } else { turn_time },
-    forecast: play.forecast,
+    turn: animation.turn,
+    turn_time: if animation.turn is none { 0.0 } else { turn_time },
+    forecast: hand.forecast,
     shifts: List.filled_by(play.game.sky.layers, layer => shift_of(layer)),
     rainbow: if play.game.outcome() == :watered { ease_out((turn_time - 1.0) / 1.6) } else { 0.0 },
     seconds: if is_still { 0.0 } else { milliseconds / 1000.0 },
@@ -52,8 +54,8 @@ fn current_scene(milliseconds: F64) -> Scene {
 }
 
 fn shift_of(layer: Size) -> F64 {
-  if play.grip is some(grip) and grip.layer == layer { return grip.shift }
-  glide = play.glide else return 0.0
+  if hand.grip is some(grip) and grip.layer == layer { return grip.shift }
+  glide = animation.glide else return 0.0
   if glide.layer != layer { return 0.0 }
   glide.from * (1.0 - ease_out(seconds_since(glide.began) / slide_time))
 }
