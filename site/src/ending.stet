@@ -32,7 +32,7 @@ view Win() {
       }
     </div>
     if play.next_level is some(next) {
-      <button class="primary" autofocus on.click={play.open(next)}>
+      <button class="primary" autofocus on.click={play.open_built_in(next)}>
         "Next sky"<Icon name={icons.arrow_right}/>
       </button>
     } else {

@@ -23,7 +23,7 @@ pub fn choose_layer(step: Int) {
   if @chosen_layer != before and not @is_dragging { put_back() }
 }
 
-pub fn clear_choice() { @chosen_layer = none }
+pub fn clear_chosen_layer() { @chosen_layer = none }
 
 pub fn grab(layer: Size, pointer: Int, x: F64) {
   take_hold(Grip { layer, holder: :pointer(pointer), start_x: x })

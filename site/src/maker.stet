@@ -50,7 +50,7 @@ pub view Maker(on.close) {
         <button
           class="primary"
           disabled={not @has_par}
-          on.click={if play.open_made(draft.design) { on.close() }}
+          on.click={if play.open_made(draft.design, :choice) { on.close() }}
         >
           "Play"
         </button>

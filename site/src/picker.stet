@@ -47,7 +47,7 @@ view Tile(level: Level, mark: Str, on.choose) {
     aria-current={if @is_current { "true" } else { "false" }}
     autofocus={@is_current}
     on.click={
-      play.open(level)
+      play.open_built_in(level)
       on.choose()
     }
   >

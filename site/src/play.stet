@@ -2,7 +2,7 @@
 import ./animation
 import ./hand
 import ./levels/campaign
-import ./levels/visit { KeptGame }
+import ./levels/visit
 import ./made/design { Design }
 import ./rules/game { Outcome }
 import ./rules/level { Level }
@@ -53,39 +53,39 @@ pub fn start_over() {
   cut_short()
 }
 
-pub fn open(next: Level) {
+// How a sky comes to be opened. Any button that opens one makes a choice.
+pub type Way = choice | link
+
+// Chooses one of the eighteen, or the daily sky.
+pub fn open_built_in(next: Level) {
   require not next.is_made
 
-  switch_to(next)
+  open(next, :choice)
 }
 
 // Returns false, and changes nothing, if it can't be played.
-pub fn open_made(design: Design) -> Bool {
-  switch_to(design.level() else return false)
+pub fn open_made(design: Design, way: Way) -> Bool {
+  open(design.level() else return false, way)
   your_skies.add(@level)
   true
 }
 
-// The same for a sky that came by a link, which goes by the kept game as a visit does.
-pub fn open_linked(design: Design) -> Bool {
-  begin(visit.carrying_on(kept_game.value, design.level() else return false))
-  kept_game.keep(@session)
-  your_skies.add(@level)
-  true
-}
-
-// A game that's still going on in this sky carries on, and becomes the one that's kept.
-fn switch_to(next: Level) {
+// A link goes by the kept game, as a visit does, and a choice by this tab's own. Choosing the sky
+// that's being played disturbs nothing. Whichever it is, the game becomes the one that's kept.
+fn open(next: Level, way: Way) {
   proved require not next.is_made or next.has_true_par()
 
-  if next != @level or @is_over { begin(visit.carrying_on(KeptGame.of(@session), next)) }
-  kept_game.keep(@session)
-}
+  if way == :link or next != @level or @is_over {
+    @session = match way {
+      :link => visit.after_link(kept_game.value, next)
+      :choice => visit.after_choice(@session, next)
+    }
 
-fn begin(next: Session) {
-  @session = next
-  hand.clear_choice()
-  cut_short()
+    hand.clear_chosen_layer()
+    cut_short()
+  }
+
+  kept_game.keep(@session)
 }
 
 // The first hint changes the game. If that weren't kept, a reload would take it back.

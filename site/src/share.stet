@@ -14,7 +14,7 @@ task follow_link {
 
   link = router.fragment()
   if link.is_empty() { return }
-  if read_link(link) is some(design) and play.open_linked(design) {
+  if read_link(link) is some(design) and play.open_made(design, :link) {
     menu.close()
   } else {
     toasts.show("That link isn't a sky that can be played.", kind: :error, duration: 15s)

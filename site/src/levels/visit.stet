@@ -1,4 +1,4 @@
-// The game that's kept between visits, and what a visit opens on.
+// The game that's kept between visits, and which game a visit, a link and a choice each open on.
 import json { Json }
 import ../made/design { Design }
 import ../rules/level { Level }
@@ -60,9 +60,8 @@ pub fn opening(kept: KeptGame?, scores: Scores) -> Session {
   Session(campaign.first_unwon(scores))
 }
 
-// A level as it's opened. An unfinished game in the same made sky carries on, whatever its name
-// was.
-pub fn carrying_on(game: KeptGame?, level: Level) -> Session {
+// A link carries on the kept game, if that's unfinished and in the same made sky, under any name.
+pub fn after_link(game: KeptGame?, level: Level) -> Session {
   proved require not level.is_made or level.has_true_par()
   claim result.level == level and result.hint is none
   claim if level.is_made
@@ -75,11 +74,38 @@ pub fn carrying_on(game: KeptGame?, level: Level) -> Session {
   }
 
   if level.is_made and game is some(earlier) and earlier.chart == level.chart {
-    session = Session.resumed(level, earlier.moves, earlier.is_hinted) else return Session(level)
-    if session.game.outcome() == :playing { return session }
+    carrying_on(level, earlier.moves, earlier.is_hinted)
+  } else {
+    Session(level)
+  }
+}
+
+// A choice does the same with the game that's open in the tab.
+pub fn after_choice(earlier: Session, level: Level) -> Session {
+  proved require not level.is_made or level.has_true_par()
+  claim result.level == level and result.hint is none
+  claim if level.is_made
+      and earlier.level.is_made
+      and earlier.level.chart == level.chart
+      and earlier.game.position().is_open() {
+    result.game.moves == earlier.game.moves and result.is_hinted == earlier.is_hinted
+  } else {
+    result.game.moves.is_empty() and not result.is_hinted
   }
 
-  Session(level)
+  if level.is_made and earlier.level.is_made and earlier.level.chart == level.chart {
+    carrying_on(level, earlier.game.moves, earlier.is_hinted)
+  } else {
+    Session(level)
+  }
+}
+
+// Starts afresh unless the rules allow these moves, and they leave the game unfinished.
+fn carrying_on(level: Level, moves: [Move], is_hinted: Bool) -> Session {
+  proved require not level.is_made or level.has_true_par()
+
+  session = Session.resumed(level, moves, is_hinted) else return Session(level)
+  if session.game.outcome() == :playing { session } else { Session(level) }
 }
 
 fn level_titled(title: Str) -> Level? {
