@@ -14,17 +14,15 @@ pub spec fn Game.position(self) -> Position { position_of(@sky) }
 
 // Returns each column's drops, or none if the game is over or has no such layer.
 pub fn Game.play(edit self, move: Move) -> List<List<Drop>>? {
-  claim (result is none) == (old @outcome() != :playing or move.layer >= old @sky.layers)
+  claim (result is not none) == (old self).position().allows(move)
   claim if result is none { identical(self, old self) } else { @moves == old @moves + [move] }
+  claim @position() == (old self).position().after(move)
   claim @sky.water == old @sky.water
   claim if result is some(showers) {
     every x, before in (old @sky).slid(move).columns {
       has_rained(before, showers[x], @sky.columns[x])
     }
   }
-
-  claim (result is not none) == (old self).position().allows(move)
-  claim @position() == (old self).position().after(move)
 
   if @outcome() != :playing or move.layer >= @sky.layers { return none }
   @moves.push(move)

@@ -63,24 +63,27 @@ pub fn Scores.record(edit self, session: Session) {
   spec moves = session.game.moves.size
   spec par = session.level.par
   spec counted = if session.is_hinted and moves <= par { par + 1 } else { moves }
+  spec stars_before = (old self).stars(session.level)
+
+  // The rule: a win leaves its level the lower of two scores, and nothing else changes.
   claim if session.game.position().is_won() {
     @best.get(id) == min(counted, (old @best).get(id) else counted)
-      and @stars(session.level) == max((old self).stars(session.level), session.stars())
+      and every other: Text { other == id or @best.get(other) == (old @best).get(other) }
   } else {
     identical(self, old self)
   }
 
-  claim every other: Text { other == id or @best.get(other) == (old @best).get(other) }
-
-  // No win lowers a sky's stars, and no hinted one brings its sky a third.
-  claim every level: Level { @stars(level) >= (old self).stars(level) }
-  claim if session.is_hinted {
-    @stars(session.level) <= max((old self).stars(session.level), 2)
+  // The rest follow from it, and say in stars what a player relies on. They'd catch a wrong rule.
+  // A win's sky gets the stars on its card, unless it had more, and a hint never brings a third.
+  claim if session.game.position().is_won() {
+    @stars(session.level) == max(stars_before, session.stars())
+      and if session.is_hinted { @stars(session.level) <= max(stars_before, 2) }
   }
 
-  // A win changes no other sky's stars, whatever the two are called.
-  claim every other: Level {
-    is_same_sky(other, session.level) or @stars(other) == (old self).stars(other)
+  // No sky loses a star, and no other sky gains one, whatever the two are called.
+  claim every level: Level {
+    @stars(level) >= (old self).stars(level)
+      and (is_same_sky(level, session.level) or @stars(level) == (old self).stars(level))
   }
 
   if session.game.outcome() != :watered { return }

@@ -42,10 +42,11 @@ pub fn Session.resumed(take level: Level, moves: [Move], is_hinted: Bool) -> Ses
   proved require not level.is_made or level.has_true_par()
   claim (result is not none) == level.can_resume(moves)
   claim if result is some(session) {
-    session.level == level and session.game.moves == moves and session.hint is none
+    session.level == level
+      and session.game.moves == moves
+      and session.is_hinted == is_hinted
+      and session.hint is none
   }
-
-  claim if result is some(session) { session.is_hinted == is_hinted }
 
   start = level.start()
   game = start.after_all(moves)

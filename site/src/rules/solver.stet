@@ -2,7 +2,7 @@
 import ./cell { Cell }
 import ./game { Game }
 import ./position { position_of }
-import ./proofs/marks { marks_of, marks_of_strips, same_marks_win_alike }
+import ./proofs/marks { marks_of, marks_of_strips }
 import ./proofs/routes { lost_is_hopeless }
 import ./proofs/search {
   are_reached, covers_key, covers_more, covers_moves, goes_deeper, is_shortest, leads, moves_on,
@@ -160,12 +160,4 @@ pub fn mark_of(cell: Cell) -> Int {
     :cold(gathered) => -1 - gathered
     :cloud(drops) => 1 + drops
   }
-}
-
-// So the search loses nothing when it skips a sky whose fingerprint it has seen.
-pub proof fn fingerprints_tell_skies_apart(one: Sky, other: Sky, moves: Size) {
-  require fingerprint(one) == fingerprint(other)
-  claim position_of(one).can_be_won_within(moves) == position_of(other).can_be_won_within(moves)
-
-  same_marks_win_alike(position_of(one), position_of(other), moves)
 }
