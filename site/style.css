@@ -6,7 +6,10 @@
   --radius: 12px;
   --font-heading: "Iowan Old Style", "Palatino Linotype", Palatino, Georgia, "Liberation Serif", serif;
   --cream: #fff6e6;
+  --dust: #d3b9a5;
   --soil: #2e1d1a;
+  --sun: #ffd84d;
+  --morning: linear-gradient(#39497f, #6d5f94 60%, #a8687a);
   background: var(--soil);
 }
 

@@ -35,7 +35,7 @@ mark {
   display: inline-block;
   padding: 0 0.7rem;
   border-radius: 1rem;
-  background: #ffd84d;
+  background: var(--sun);
   color: var(--soil);
 }
 

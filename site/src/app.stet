@@ -22,7 +22,7 @@ import ./your_skies
 const config = site.Config {
   // In JavaScript, the largest made sky would leave a slow device too little of its two seconds.
   wasm: ["site/src/rules/searches"],
-  // That script only says that WebAssembly is missing, and reads no attribute.
+  // The script in index.html only says that WebAssembly is missing, and reads no attribute.
   permissions: [:script_reads(:in_index_html, :only_text)],
 }
 

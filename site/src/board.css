@@ -54,7 +54,7 @@
   transition: background 0.15s, color 0.15s;
 }
 .arrow:focus-visible :global(svg) { outline: 3px solid var(--cream); outline-offset: 2px; }
-.arrow.hinted :global(svg) { background: #ffd84d; color: var(--soil); animation: beckon 1.2s infinite; }
+.arrow.hinted :global(svg) { background: var(--sun); color: var(--soil); animation: beckon 1.2s infinite; }
 
 @keyframes beckon {
   from { box-shadow: 0 0 0 0 rgb(255 216 77 / 0.8); }

@@ -9,13 +9,13 @@ footer {
 }
 
 .score { display: flex; gap: 1.5rem; margin: 0; }
-.score dt { color: #d3b9a5; font-size: 0.72rem; letter-spacing: 0.08em; text-transform: uppercase; }
+.score dt { color: var(--dust); font-size: 0.72rem; letter-spacing: 0.08em; text-transform: uppercase; }
 .score dd { margin: 0; font-size: 1.7rem; font-weight: 600; line-height: 1.1; }
 .score #moves { display: inline-block; }
-.score #hinted { display: inline-block; margin-left: 0.3rem; color: #ffd84d; font-size: 0.8rem; line-height: 1; }
+.score #hinted { display: inline-block; margin-left: 0.3rem; color: var(--sun); font-size: 0.8rem; line-height: 1; }
 
 .water { --tint: #fff; display: grid; justify-items: center; gap: 0.45rem; padding-top: 0.3rem; }
-.water p { margin: 0; color: #d3b9a5; font-size: 0.9rem; font-variant-numeric: tabular-nums; }
+.water p { margin: 0; color: var(--dust); font-size: 0.9rem; font-variant-numeric: tabular-nums; }
 .water b { color: var(--tint); }
 .in-air { --tint: #6cc0f2; }
 .on-ground { --tint: #7fd99a; }

@@ -26,7 +26,7 @@
 .cells button:focus-visible { outline: 3px solid var(--cream); outline-offset: -3px; }
 
 .pieces { display: grid; gap: 0.5rem; }
-.pieces p { margin: 0; color: #d3b9a5; font-size: 0.85rem; }
+.pieces p { margin: 0; color: var(--dust); font-size: 0.85rem; }
 .choices { display: grid; grid-template-columns: repeat(5, minmax(0, 1fr)); gap: 0.25rem; }
 .piece { position: relative; border-radius: 0.5rem; background: #7a6c9f; }
 .ground { background: linear-gradient(#e9b783, #c88553); }
@@ -45,7 +45,7 @@
   cursor: pointer;
 }
 .piece input::before { content: none; }
-.piece input:checked { box-shadow: 0 0 0 3px #ffd84d; }
+.piece input:checked { box-shadow: 0 0 0 3px var(--sun); }
 .piece input:focus-visible { outline: 3px solid var(--cream); outline-offset: 3px; }
 
 /* The pictures can't be seen without their backgrounds, so only the lines take the theme's colors.

@@ -25,7 +25,7 @@ h3 { margin: 1rem 0 0.4rem; font-size: 0.75rem; letter-spacing: 0.08em; text-tra
 .daily .tile { display: flex; align-items: center; gap: 1rem; width: 100%; min-height: 3.4rem; padding-inline: 1rem; }
 .daily .title { margin-inline-end: auto; font-size: 0.95rem; }
 
-.morning { background: linear-gradient(#39497f, #6d5f94 60%, #a8687a); }
+.morning { background: var(--morning); }
 .afternoon { background: linear-gradient(#7d3122, #a84e2c 60%, #bd6c2e); }
 .evening { background: linear-gradient(#191b47, #43296a 60%, #8c4066); }
 

@@ -7,6 +7,7 @@ import ./made/design { Design }
 import ./made/link { read_link, write_link }
 import ./menu
 import ./play
+import ./words { unplayable }
 
 // This also hears a link that's pasted into a tab where the page is already open.
 task follow_link {
@@ -34,7 +35,7 @@ pub view CopyLink(design: Design, ...button) {
     restart if running
 
     link = write_link(design) else {
-      @shared = Shared { design, address: none, status: "That isn't a sky that can be played." }
+      @shared = Shared { design, address: none, status: unplayable }
       return
     }
 

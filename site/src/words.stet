@@ -6,6 +6,9 @@ import ./rules/column { Column }
 import ./rules/hint { Hint }
 import ./rules/sky { Sky }
 
+// An entry of "Your skies" says this in place of opening or giving a link.
+pub const unplayable = "That isn't a sky that can be played."
+
 // People count the layers from 1, at the top.
 pub fn describe_layer(sky: Sky, layer: Size) -> Text {
   cells = sky.columns.map(column => describe_cell(column.air[layer]))

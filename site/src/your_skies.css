@@ -12,7 +12,7 @@ p { flex: 1 0 100%; margin: 0; color: var(--muted-foreground); }
   min-height: 2.8rem;
   padding: 0.3rem 1rem;
   border-radius: 0.8rem;
-  background: linear-gradient(#39497f, #6d5f94 60%, #a8687a);
+  background: var(--morning);
   color: var(--cream);
   text-align: start;
   cursor: pointer;

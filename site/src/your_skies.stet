@@ -8,6 +8,7 @@ import ./saved/best_scores
 import ./saved/your_skies
 import ./share { CopyLink }
 import ./stars { Stars }
+import ./words { unplayable }
 
 pub view YourSkies(on.choose, on.edit) {
   // The list takes the focus when a row that had it is removed.
@@ -57,7 +58,7 @@ view Row(entry: Entry, on.choose, on.edit) {
     </button>
     <CopyLink design={entry.design}/>
     <button on.click={@is_asking = true}>"Remove"</button>
-    if @is_refused { <p role="alert">"That isn't a sky that can be played."</p> }
+    if @is_refused { <p role="alert">{unplayable}</p> }
   </li>
 }
 
