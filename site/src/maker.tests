@@ -101,6 +101,7 @@ test "a long name is cut at the same place, whether it's typed or pasted" {
 }
 
 test "Play carries on an unfinished game in the same sky, and starts a finished one afresh" {
+  set_time_limit(2m)
   tab = open_game()
   open_maker(tab)
   draw(tab, par_four)

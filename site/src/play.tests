@@ -2,8 +2,8 @@ import json
 import random { Rng }
 import test_tabs { BrowserTab, css }
 import ./helpers { choose, ground, hold, is_hinted, link_to, open_game, open_list, remove_by }
-import ./made/helpers as made { first_drop, made_level, par_four }
 import ./made/entries { Entry }
+import ./made/helpers as made { first_drop, made_level, par_four }
 import ./rules/game { Game }
 import ./rules/scores { Scores }
 import ./rules/sky { Direction }

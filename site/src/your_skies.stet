@@ -43,7 +43,9 @@ view Row(entry: Entry, on.choose, on.edit) {
       aria-label="{@name}, {@stars.with_noun("star", "stars")}"
       aria-current={if @is_current { "true" } else { "false" }}
       autofocus={@is_current}
-      on.click={if play.open_made(entry.design, :choice) { on.choose() } else { @is_refused = true }}
+      on.click={
+        if play.open_made(entry.design, :choice) { on.choose() } else { @is_refused = true }
+      }
     >
       <span class="title" dir="auto">{@name}</span>
       <Stars count={@stars}/>
