@@ -1,5 +1,5 @@
-import test_tabs { css }
-import ./helpers { choose, ground, layer, open_game, slide }
+import test_tabs { css, wait }
+import ./helpers { card_stars, choose, ground, layer, open_game, press_all, slide, water }
 
 with test_tabs
 
@@ -23,6 +23,16 @@ test "doing what the first level says waters its garden, and ends the game" {
   slide(tab, "3R")
   expect ground(tab) == "Ground: sand, sand, watered garden, sand, sand"
   expect tab.is_disabled("Slide layer 1 left")
+}
+
+test "First Drop is won as README.md shows, by a click or by keys" {
+  tab = open_game()
+  if each(false, true) { press_all(tab, "down down down right") } else { slide(tab, "3R") }
+  wait(2s)
+  expect [1, 2, 3].map(number => layer(tab, number))
+    == ["dry, dry, cloud of 2, dry, dry", "dry, dry, damp, dry, dry", "dry, dry, damp, dry, dry"]
+  expect water(tab) == "2 in clouds + 2 in the air + 1 landed = 5" and card_stars(tab) == 3
+  expect tab.is_visible("1 move, and it can't be done in fewer.") and tab.is_visible("Next sky")
 }
 
 test "random clicks and keys don't break the page" {
